@@ -1,0 +1,3 @@
+# cyclo
+
+Factors huge powers plus or minus one, by first separating their cyclotomic pieces.

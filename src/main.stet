@@ -1,0 +1,29 @@
+// cyclo BASE EXPONENT
+//
+// Reads the command line, and prints the number's cyclotomic pieces.
+import cli
+import ./cyclotomic
+import ./number { Base, Exponent, Form, Number }
+
+// Factors BASE^EXPONENT - 1.
+data Options {
+  base: Base,
+  exponent: Exponent,
+  plus: Bool,     // factor BASE^EXPONENT + 1 instead
+  repunit: Bool,  // factor (BASE^EXPONENT - 1)/(BASE - 1), which is EXPONENT ones in a row
+} where not (plus and repunit), "choose either --plus or --repunit"
+
+Options is cli.Cli { base as "BASE", exponent as "EXPONENT" }
+
+fn Options.number(self) -> Number {
+  form: Form = if @plus { :plus_one } else if @repunit { :repunit } else { :minus_one }
+  Number { base: @base, exponent: @exponent, form }
+}
+
+fn main() -> u8 {
+  options = cli.read<Options>("cyclo") catch e { return cli.report(e) }
+  number = options.number()
+  Console.print(number.formula())
+  for piece in cyclotomic.pieces(number) { Console.print("{piece.name()} = {piece.value()}") }
+  0
+}

@@ -1,0 +1,41 @@
+// The number that the user asked about.
+import big { Nat }
+
+pub type Base = u64 where it >= 2, "must be at least 2"
+pub type Exponent = Int where 1 <= it < 1 << 32
+
+// With base b and exponent n, these are b^n - 1, b^n + 1 and (b^n - 1)/(b - 1).
+pub type Form = minus_one | plus_one | repunit
+
+pub data Number { base: Base, exponent: Exponent, form: Form }
+
+pub fn Number.value(self) -> Nat {
+  match @form {
+    :minus_one => power_minus_one(@base, @exponent)
+    :plus_one => Nat.from_u64(@base).pow(@exponent).add(Nat.from_u64(1))
+    :repunit => exact_quotient(power_minus_one(@base, @exponent), Nat.from_u64(@base - 1))
+  }
+}
+
+pub fn Number.formula(self) -> Text {
+  match @form {
+    :minus_one => "{@base}^{@exponent} - 1"
+    :plus_one => "{@base}^{@exponent} + 1"
+    :repunit => "({@base}^{@exponent} - 1)/{@base - 1}"
+  }
+}
+
+pub fn power_minus_one(base: Base, exponent: Size) -> Nat {
+  Nat.from_u64(base).pow(exponent).checked_sub(Nat.from_u64(1)) else panic("a power is at least 1")
+}
+
+// Long division, for a divisor that algebra guarantees.
+pub fn exact_quotient(dividend: Nat, divisor: Nat) -> Nat {
+  division = dividend.div_rem(divisor) else panic("the divisor isn't zero")
+  if not division.remainder.is_zero() { panic("algebra guarantees that the division is exact") }
+  division.quotient
+}
+
+expect Number { base: 10, exponent: 5, form: :minus_one }.value() == Nat.from_u64(99_999)
+expect Number { base: 10, exponent: 5, form: :plus_one }.value() == Nat.from_u64(100_001)
+expect Number { base: 10, exponent: 1000, form: :repunit }.value().decimal() == "1".repeat(1000)

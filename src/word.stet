@@ -1,0 +1,43 @@
+// Number theory on numbers that fit in a machine word.
+
+// Returns the primes that divide n, each once and in rising order.
+pub fn prime_factors(n: Int) -> List<Int> {
+  require n >= 1
+
+  var primes = List<Int>(), rest = n, trial = 2
+  while trial <= rest / trial {
+    if rest % trial == 0 { primes.push(trial) }
+    while rest % trial == 0 { rest /= trial }
+    trial += 1
+  }
+
+  if rest > 1 { primes.push(rest) }
+  primes
+}
+
+// Returns all the divisors of n, in rising order.
+pub fn divisors(n: Int) -> List<Int> {
+  require n >= 1
+
+  var found = List<Int>()
+  for small in 1..=n.isqrt() {
+    if n % small != 0 { continue }
+    found.push(small)
+    if n / small != small { found.push(n / small) }
+  }
+
+  found.sorted()
+}
+
+// Writes n as root^power, with the smallest root that there is.
+pub fn smallest_root(n: u64) -> (u64, Int) {
+  require n >= 2
+
+  for power in reverse 2..n.bit_width() {
+    // A root is at most 2^32, so the float's error is far too small to change how it rounds.
+    root = u64(F64(n).pow(1.0 / F64(power)).round().to_int() else panic("a root is small"))
+    if root.checked_pow(power) == n { return (root, power) }
+  }
+
+  (n, 1)
+}

@@ -1,0 +1,17 @@
+test "divisors and prime factors are those that trying every number finds" {
+  for n in 1..=300 {
+    all = List.filled_by(n, i => i + 1).filter(d => n % d == 0)
+    expect divisors(n) == all
+    expect prime_factors(n) == all.filter(p => all.count(d => p % d == 0) == 2)
+  }
+}
+
+expect smallest_root(2) == (2, 1)
+expect smallest_root(4) == (2, 2)
+expect smallest_root(12) == (12, 1)
+expect smallest_root(1_000_000) == (10, 6)
+expect smallest_root(1 << 63) == (2, 63)
+expect smallest_root(u64(3).pow(40)) == (3, 40)
+expect smallest_root(u64(0xffff_ffff).pow(2)) == (0xffff_ffff, 2)
+expect smallest_root(u64(0xffff_ffff).pow(2) + 1).1 == 1
+expect smallest_root(u64.max_value()).1 == 1
