@@ -4,6 +4,7 @@
 import cli
 import ./cyclotomic
 import ./number { Base, Exponent, Form, Number }
+import ./primality
 
 // Factors BASE^EXPONENT - 1.
 data Options {
@@ -24,6 +25,11 @@ fn main() -> u8 {
   options = cli.read<Options>("cyclo") catch e { return cli.report(e) }
   number = options.number()
   Console.print(number.formula())
-  for piece in cyclotomic.pieces(number) { Console.print("{piece.name()} = {piece.value()}") }
+  for piece in cyclotomic.pieces(number) {
+    value = piece.value()
+    if value.to_u64() == 1 { continue }
+    Console.print("{piece.name()} = {value}, {primality.label(value).text}")
+  }
+
   0
 }

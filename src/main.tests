@@ -12,9 +12,11 @@ fn is_usage_error(arguments: Str, message: Str) -> Bool {
 
 test "each form is split into its pieces" with scenarios {
   with_tool(() => {
-    expect run_command("10 3") == printed(["10^3 - 1", "Φ1(10) = 9", "Φ3(10) = 111"])
-    expect run_command("10 3 --plus") == printed(["10^3 + 1", "Φ2(10) = 11", "Φ6(10) = 91"])
-    expect run_command("10 3 --repunit") == printed(["(10^3 - 1)/9", "Φ3(10) = 111"])
+    expect run_command("10 3")
+      == printed(["10^3 - 1", "Φ1(10) = 9, composite", "Φ3(10) = 111, composite"])
+    expect run_command("10 3 --plus")
+      == printed(["10^3 + 1", "Φ2(10) = 11, proved prime", "Φ6(10) = 91, composite"])
+    expect run_command("10 3 --repunit") == printed(["(10^3 - 1)/9", "Φ3(10) = 111, composite"])
   })
 }
 

@@ -41,3 +41,22 @@ pub fn smallest_root(n: u64) -> (u64, Int) {
 
   (n, 1)
 }
+
+// Returns the Jacobi symbol (a/n). For a prime n, that's 1 if a is a nonzero square modulo n, 0 if
+// it's a multiple of n, and -1 otherwise.
+pub fn jacobi(a: u64, n: u64) -> Int {
+  require n % 2 == 1
+
+  var top = a % n, bottom = n, sign = 1
+  while top != 0 {
+    while top % 2 == 0 {
+      top /= 2
+      if bottom % 8 is 3 | 5 { sign = -sign }
+    }
+
+    if top % 4 == 3 and bottom % 4 == 3 { sign = -sign }
+    (top, bottom) = (bottom % top, top)
+  }
+
+  if bottom == 1 { sign } else { 0 }
+}

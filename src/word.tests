@@ -15,3 +15,13 @@ expect smallest_root(u64(3).pow(40)) == (3, 40)
 expect smallest_root(u64(0xffff_ffff).pow(2)) == (0xffff_ffff, 2)
 expect smallest_root(u64(0xffff_ffff).pow(2) + 1).1 == 1
 expect smallest_root(u64.max_value()).1 == 1
+
+test "the Jacobi symbol tells which numbers are squares modulo a prime" {
+  prime: u64 = each(3, 5, 7, 11, 13, 17, 97)
+  squares = List.filled_by(Int(prime), x => u64(x * x) % prime)
+  for a in u64(0)..200 {
+    expected = if a % prime == 0 { 0 } else if squares.has(a % prime) { 1 } else { -1 }
+    expect jacobi(a, prime) == expected
+    expect jacobi(a, 15 * prime) == jacobi(a, 3) * jacobi(a, 5) * expected
+  }
+}
