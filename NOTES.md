@@ -20,3 +20,5 @@
 5. A correct factor that I supply is never refused or wasted: it's a leaf, or a product of leaves.
 
 ## Other rules
+- A piece that equals 1, which only Φ1(2) does, is left out of the tree.
+- A prime that divides several pieces is shown under each of them.

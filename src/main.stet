@@ -1,10 +1,11 @@
 // cyclo BASE EXPONENT
 //
-// Reads the command line, and prints the number's cyclotomic pieces.
+// Reads the command line, and prints the number's factor tree.
 import cli
-import ./cyclotomic
+import io
+import ./drawing
 import ./number { Base, Exponent, Form, Number }
-import ./primality
+import ./tree
 
 // Factors BASE^EXPONENT - 1.
 data Options {
@@ -23,13 +24,7 @@ fn Options.number(self) -> Number {
 
 fn main() -> u8 {
   options = cli.read<Options>("cyclo") catch e { return cli.report(e) }
-  number = options.number()
-  Console.print(number.formula())
-  for piece in cyclotomic.pieces(number) {
-    value = piece.value()
-    if value.to_u64() == 1 { continue }
-    Console.print("{piece.name()} = {value}, {primality.label(value).text}")
-  }
-
+  text = drawing.draw(tree.factor(options.number()))
+  io.with_stdout(add => add(text)) catch e { return io.report(3, "cyclo: output was lost: {e}") }
   0
 }

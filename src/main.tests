@@ -10,13 +10,48 @@ fn is_usage_error(arguments: Str, message: Str) -> Bool {
   outcome.exit_code == 2 and outcome.stdout == "" and outcome.stderr.contains(message)
 }
 
-test "each form is split into its pieces" with scenarios {
+test "the primes that divide the exponent are split off" with scenarios {
   with_tool(() => {
-    expect run_command("10 3")
-      == printed(["10^3 - 1", "Φ1(10) = 9, composite", "Φ3(10) = 111, composite"])
-    expect run_command("10 3 --plus")
-      == printed(["10^3 + 1", "Φ2(10) = 11, proved prime", "Φ6(10) = 91, composite"])
-    expect run_command("10 3 --repunit") == printed(["(10^3 - 1)/9", "Φ3(10) = 111, composite"])
+    expect run_command("10 3 --repunit") == printed([
+      "(10^3 - 1)/9  (3 digits)",
+      "└─ Φ3(10)",
+      "   ├─ proved prime    3",
+      "   └─ proved prime    37",
+      "Fully factored.",
+    ])
+    expect run_command("7 3 --plus") == printed([
+      "7^3 + 1  (3 digits)",
+      "├─ Φ2(7)",
+      "│  └─ proved prime    2^3",
+      "└─ Φ6(7)",
+      "   └─ proved prime    43",
+      "Fully factored.",
+    ])
+  })
+}
+
+test "each label is printed, and the last line sums them up" with scenarios {
+  with_tool(() => {
+    expect run_command("2 67") == printed([
+      "2^67 - 1  (21 digits)",
+      "└─ Φ67(2)",
+      "   └─ composite       147573952589676412927  (21 digits)",
+      "1 composite is left.",
+    ])
+    expect run_command("3 71 --repunit") == printed([
+      "(3^71 - 1)/2  (34 digits)",
+      "└─ Φ71(3)",
+      "   └─ probably prime  3754733257489862401973357979128773  (34 digits)",
+      "Fully factored, if the probable primes are prime.",
+    ])
+  })
+}
+
+test "the number 1 has no leaves" with scenarios {
+  last_line = "The number is 1, which has no prime factors."
+  with_tool(() => {
+    expect run_command("2 1") == printed(["2^1 - 1  (1 digit)", last_line])
+    expect run_command("10 1 --repunit") == printed(["(10^1 - 1)/9  (1 digit)", last_line])
   })
 }
 
