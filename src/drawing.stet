@@ -53,7 +53,8 @@ fn summary(tree: Tree) -> Text {
   composites = labels.count(label => label is :composite)
   if labels.is_empty() { return "The number is 1, which has no prime factors." }
   if composites > 0 {
-    return "{composites.with_noun("composite is", "composites are")} left."
+    left = composites.with_noun("composite is", "composites are")
+    return "{left} left, with no factor up to {"{tree.limit}".with_commas()}."
   }
 
   if labels.has(:probably_prime) { return "Fully factored, if the probable primes are prime." }

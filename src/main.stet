@@ -4,6 +4,7 @@
 import cli
 import io
 import ./drawing
+import ./limit { Limit }
 import ./number { Base, Exponent, Form, Number }
 import ./tree
 
@@ -11,8 +12,9 @@ import ./tree
 data Options {
   base: Base,
   exponent: Exponent,
-  plus: Bool,     // factor BASE^EXPONENT + 1 instead
+  plus: Bool,  // factor BASE^EXPONENT + 1 instead
   repunit: Bool,  // factor (BASE^EXPONENT - 1)/(BASE - 1), which is EXPONENT ones in a row
+  limit: Limit = Limit { value: 1_000_000 },  // the largest divisor to try, such as 2e12
 } where not (plus and repunit), "choose either --plus or --repunit"
 
 Options is cli.Cli { base as "BASE", exponent as "EXPONENT" }
@@ -24,7 +26,7 @@ fn Options.number(self) -> Number {
 
 fn main() -> u8 {
   options = cli.read<Options>("cyclo") catch e { return cli.report(e) }
-  text = drawing.draw(tree.factor(options.number()))
+  text = drawing.draw(tree.factor(options.number(), options.limit.value))
   io.with_stdout(add => add(text)) catch e { return io.report(3, "cyclo: output was lost: {e}") }
   0
 }

@@ -32,17 +32,30 @@ test "the primes that divide the exponent are split off" with scenarios {
 
 test "each label is printed, and the last line sums them up" with scenarios {
   with_tool(() => {
-    expect run_command("2 67") == printed([
+    expect run_command("2 67 --limit 1e5") == printed([
       "2^67 - 1  (21 digits)",
       "└─ Φ67(2)",
       "   └─ composite       147573952589676412927  (21 digits)",
-      "1 composite is left.",
+      "1 composite is left, with no factor up to 100,000.",
     ])
     expect run_command("3 71 --repunit") == printed([
       "(3^71 - 1)/2  (34 digits)",
       "└─ Φ71(3)",
       "   └─ probably prime  3754733257489862401973357979128773  (34 digits)",
       "Fully factored, if the probable primes are prime.",
+    ])
+  })
+}
+
+test "a divisor is found if it's at most the limit" with scenarios {
+  with_tool(() => {
+    expect run_command("2 32 --plus --limit 640").stdout.contains("composite       4294967297")
+    expect run_command("2 32 --plus --limit 641") == printed([
+      "2^32 + 1  (10 digits)",
+      "└─ Φ64(2)",
+      "   ├─ proved prime    641",
+      "   └─ proved prime    6700417",
+      "Fully factored.",
     ])
   })
 }
@@ -62,6 +75,7 @@ test "a wrong command line is refused" with scenarios {
     expect is_usage_error("18446744073709551616 5", "BASE")
     expect is_usage_error("10 0", "EXPONENT")
     expect is_usage_error("10 4294967296", "EXPONENT")
+    expect is_usage_error("10 5 --limit 1e20", "below 2^64")
     expect is_usage_error("10 5 --plus --repunit", "choose either --plus or --repunit")
   })
 }

@@ -1,29 +1,59 @@
 // Builds the factor tree: the number, then its pieces, then their factors.
 import big { Nat }
 import parallel
+import ./candidates { Candidates }
 import ./cyclotomic { Piece }
 import ./factors { Factors }
 import ./number { Number }
 import ./primality { Label }
-import ./word
+import ./search { Search }
 
-pub data Tree { number: Number, branches: List<Branch> }
+pub data Tree { number: Number, limit: u64, branches: List<Branch> }
 
 // A piece, its factors, and a label for each of those.
 pub data Branch { piece: Piece, factors: Factors, labels: List<Label> }
   where labels.size == factors.parts.size
 
-pub fn factor(number: Number) -> Tree {
-  Tree { number, branches: parallel.map(cyclotomic.pieces(number), piece => factor_piece(piece)) }
+// The search goes in rounds, so that it can stop once a piece has only primes left. Each round has
+// as many candidates as all those before it, within these bounds.
+const smallest_round: u64 = 1 << 16
+const largest_round: u64 = 1 << 32
+
+// Finds every prime factor up to `limit`.
+pub fn factor(number: Number, limit: u64) -> Tree {
+  branches = parallel.map(cyclotomic.pieces(number), piece => factor_piece(piece, limit))
+  Tree { number, limit, branches }
 }
 
-fn factor_piece(piece: Piece) -> Branch {
-  var factors = Factors.new(piece.value())
-  for prime in exceptional_primes(piece) { factors.divide_out(Nat.from_u64(u64(prime))) }
+fn factor_piece(piece: Piece, limit: u64) -> Branch {
+  candidates = Candidates(piece)
+  var factors = Factors(piece.value())
+  for prime in candidates.exceptional_primes() { factors.divide_out(Nat.from_u64(u64(prime))) }
+  divide_out_candidates(edit factors, candidates, limit)
 
   labels = factors.parts.map(part => primality.label(part))
   Branch { piece, factors, labels }
 }
 
-// Any other prime factor of the piece is odd, and is 1 more than a multiple of its order.
-fn exceptional_primes(piece: Piece) -> List<Int> { word.prime_factors(2 * piece.order) }
+fn divide_out_candidates(edit factors: Factors, candidates: Candidates, limit: u64) {
+  search = Search(candidates)
+  end = candidates.end(limit)
+  var start: u64 = 1
+  while start < end {
+    size = min(start.clamp(smallest_round, largest_round), end - start)
+    if is_worth_labeling(factors, start) and has_only_primes(factors) { return }
+
+    for hit in search.hits(start, start + size) { factors.divide_out(Nat.from_u64(hit)) }
+    start += size
+  }
+}
+
+// Labeling a long number can take far longer than the search that it would cut short. It costs
+// about as much as trying 100 candidates for the cube of the number's size in words.
+fn is_worth_labeling(factors: Factors, tried: u64) -> Bool {
+  factors.parts.all(part => 100.0 * F64(part.limbs.size).powi(3) <= F64(max(tried, smallest_round)))
+}
+
+fn has_only_primes(factors: Factors) -> Bool {
+  factors.parts.all(part => primality.label(part) is not :composite)
+}

@@ -60,3 +60,18 @@ pub fn jacobi(a: u64, n: u64) -> Int {
 
   if bottom == 1 { sign } else { 0 }
 }
+
+pub fn mul_mod(a: u64, b: u64, modulus: u64) -> u64 {
+  require a < modulus
+
+  a.mul_high(b).div_wide(a *% b, modulus).1
+}
+
+pub fn pow_mod(base: u64, exponent: Size, modulus: u64) -> u64 {
+  require modulus > 0
+
+  if exponent == 0 { return 1 % modulus }
+  half = pow_mod(base, exponent / 2, modulus)
+  square = mul_mod(half, half, modulus)
+  if exponent % 2 == 1 { mul_mod(square, base, modulus) } else { square }
+}

@@ -1,3 +1,5 @@
+import big { Nat }
+
 test "divisors and prime factors are those that trying every number finds" {
   for n in 1..=300 {
     all = List.filled_by(n, i => i + 1).filter(d => n % d == 0)
@@ -24,4 +26,10 @@ test "the Jacobi symbol tells which numbers are squares modulo a prime" {
     expect jacobi(a, prime) == expected
     expect jacobi(a, 15 * prime) == jacobi(a, 3) * jacobi(a, 5) * expected
   }
+}
+
+test "pow_mod agrees with the library's" (base: u64, exponent: u32, modulus: u64) {
+  if modulus == 0 { return }
+  expected = big.pow_mod(Nat.from_u64(base), Nat.from_u64(exponent), Nat.from_u64(modulus))
+  expect expected == Nat.from_u64(pow_mod(base, exponent, modulus))
 }

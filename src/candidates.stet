@@ -1,0 +1,39 @@
+// The form that a piece's prime factors have to take, and the equation that tests one.
+import ./cyclotomic { Order, Piece }
+import ./number { Base }
+import ./word
+
+// Candidate k is k * step + 1. Apart from its exceptional primes, every prime factor of the piece
+// is a candidate, and divides base^exponent + 1 if `is_plus`, or else base^exponent - 1.
+pub data Candidates { base: Base, exponent: Order, is_plus: Bool }
+
+// By Fermat's little theorem, the order divides p - 1, and so does 2. If the order is even, half of
+// it gives a square root of 1 other than 1, which is -1.
+pub fn Candidates.new(piece: Piece) -> Candidates {
+  is_plus = piece.order % 2 == 0
+  exponent = if is_plus { piece.order / 2 } else { piece.order }
+  Candidates { base: piece.base, exponent, is_plus }
+}
+
+// Returns the primes that may divide the piece without being candidates.
+pub fn Candidates.exceptional_primes(self) -> List<Int> { word.prime_factors(Int(@step())) }
+
+pub fn Candidates.step(self) -> u64 { 2 * u64(@exponent) }
+
+pub fn Candidates.at(self, k: u64) -> u64 { k * @step() + 1 }
+
+// Returns the first k whose candidate is above the limit.
+pub fn Candidates.end(self, limit: u64) -> u64 { limit.ceil_div(@step()) }
+
+// Tests one candidate, without touching the long number.
+pub fn Candidates.passes(self, candidate: u64) -> Bool {
+  require candidate > 1
+
+  word.pow_mod(@base, @exponent, candidate) == if @is_plus { candidate - 1 } else { 1 }
+}
+
+// The repunit of 7 ones is 239 * 4649.
+const seven_ones = Candidates(Piece { base: 10, order: 7 })
+expect seven_ones.at(17) == 239 and seven_ones.passes(239) and not seven_ones.passes(29)
+expect seven_ones.end(238) == 17 and seven_ones.end(239) == 18
+expect seven_ones.exceptional_primes() == [2, 7]
