@@ -25,6 +25,12 @@ pub fn Candidates.at(self, k: u64) -> u64 { k * @step() + 1 }
 // Returns the first k whose candidate is above the limit.
 pub fn Candidates.end(self, limit: u64) -> u64 { limit.ceil_div(@step()) }
 
+// For a prime factor p, base^((p - 1)/2) is (base^exponent)^k, so it's known whether the base is a
+// square modulo p. For base 2 and an odd order, this is the rule that p is 1 or 7 modulo 8.
+pub fn Candidates.fits_square_rule(self, k: u64) -> Bool {
+  word.jacobi(@base, @at(k)) == if @is_plus and k % 2 == 1 { -1 } else { 1 }
+}
+
 // Tests one candidate, without touching the long number.
 pub fn Candidates.passes(self, candidate: u64) -> Bool {
   require candidate > 1

@@ -1,0 +1,61 @@
+import big { Nat }
+import ./cyclotomic { Piece }
+import ./primality
+
+fn is_prime(n: u64) -> Bool { primality.label(Nat.from_u64(n)) is :proved_prime }
+
+// The plain search tests every candidate, one at a time.
+fn check_against_plain_search(piece: Piece, start: u64, end: u64) {
+  candidates = Candidates(piece)
+  var plain = List<u64>()
+  for k in start..end {
+    if candidates.passes(candidates.at(k)) { plain.push(candidates.at(k)) }
+  }
+
+  hits = Search(candidates).hits(start, end)
+  expect hits == plain.filter(hit => is_prime(hit) or hits.has(hit))
+}
+
+type SmallBase = u64 where 2 <= it <= 40
+type SmallOrder = Int where 1 <= it <= 200
+type Count = u64 where it <= 1000
+
+test "the search finds the primes that the plain search does" (
+  base: SmallBase,
+  order: SmallOrder,
+  skipped: Count,
+  count: Count,
+) {
+  check_against_plain_search(Piece { base, order }, 1 + skipped / 8, 1 + skipped / 8 + count)
+}
+
+// These primes are from published tables of factors.
+table Known | base: u64 | order: Int | prime: u64 {
+  cole      | 2         | 67         | 761_838_257_287
+  fermat_6  | 2         | 128        | 67_280_421_310_721
+  ones_19   | 10        | 19         | 1_111_111_111_111_111_111
+  ones_100  | 10        | 100        | 1_680_588_011_350_901
+  top_word  | 2         | 192        | 18_446_744_069_414_584_321
+}
+
+test "a known factor is found just when the range includes it" {
+  known = each(Known.all)
+  candidates = Candidates(Piece { base: known.base, order: known.order })
+  search = Search(candidates)
+  k = known.prime / candidates.step()
+  expect search.hits(k - 9000, k + 9000) == [known.prime]
+  expect search.hits(k, k + 1) == [known.prime]
+  expect search.hits(k - 100, k) == [] and search.hits(k + 1, k + 100) == []
+}
+
+test "a factor is found once, on either side of the border between two chunks" {
+  candidates = Candidates(Piece { base: 2, order: 67 })
+  k = 761_838_257_287 / candidates.step()
+  expect Search(candidates).hits(k - chunk_size + each(u64(0), 1), k + 5) == [761_838_257_287]
+}
+
+test "the last candidates below 2^64 can be tried" {
+  piece = Piece { base: 3, order: each(1, 2, 7) }
+  end = Candidates(piece).end(u64.max_value())
+  check_against_plain_search(piece, end - 500, end)
+}
