@@ -14,7 +14,7 @@ data Options {
   exponent: Exponent,
   plus: Bool,  // factor BASE^EXPONENT + 1 instead
   repunit: Bool,  // factor (BASE^EXPONENT - 1)/(BASE - 1), which is EXPONENT ones in a row
-  limit: Limit = Limit { value: 1_000_000 },  // the largest divisor to try, such as 2e12
+  limit: Limit = Limit { value: 100_000_000_000 },  // the largest divisor to try, such as 2e12
 } where not (plus and repunit), "choose either --plus or --repunit"
 
 Options is cli.Cli { base as "BASE", exponent as "EXPONENT" }

@@ -1,16 +1,16 @@
 // Searches a piece's candidates for its divisors, on all cores.
-import masks
 import parallel
+import ./batch { Power }
 import ./candidates { Candidates }
 import ./sieve { Sieve, block_size }
 
 // A core takes this many candidates at a time.
 const chunk_size: u64 = 256 * block_size
 
-pub type Search { candidates: Candidates, sieve: Sieve }
+pub type Search { candidates: Candidates, sieve: Sieve, power: Power }
 
 pub fn Search.new(candidates: Candidates) -> Search {
-  Search { candidates, sieve: Sieve(candidates) }
+  Search { candidates, sieve: Sieve(candidates), power: Power(candidates) }
 }
 
 // Returns candidates with a k in start..end that pass the test, in rising order. Every prime that
@@ -21,9 +21,7 @@ pub fn Search.hits(self, start: u64, end: u64) -> List<u64> {
   // The sieve would rule out its own primes, so the smallest candidates go around it.
   sieved = @candidates.end(sieve.prime_bound).clamp(start, end)
   var hits = List<u64>()
-  for k in start..sieved {
-    if @candidates.passes(@candidates.at(k)) { hits.push(@candidates.at(k)) }
-  }
+  for k in start..sieved { @test(k, edit hits) }
 
   chunks = parallel.filled_by(Int((end - sieved).ceil_div(chunk_size)), chunk => {
     first = sieved + u64(chunk) * chunk_size
@@ -34,19 +32,31 @@ pub fn Search.hits(self, start: u64, end: u64) -> List<u64> {
 }
 
 fn Search.sieved_hits(self, start: u64, end: u64) -> List<u64> {
-  var hits = List<u64>()
+  var hits = List<u64>(), offsets = [i32(0); block_size + batch.width]
   for index in start / block_size..end.ceil_div(block_size) {
-    for at, word in @sieve.block(index) {
-      var bits = word
-      while bits != 0 {
-        k = index * block_size + u64(64 * at + masks.first_set_bit(bits))
-        bits = masks.clear_first_set_bit(bits)
-        if start <= k < end and @candidates.passes(@candidates.at(k)) {
-          hits.push(@candidates.at(k))
-        }
+    first_k = index * block_size
+    count = sieve.list_bits(@sieve.block(index), edit offsets)
+
+    // Only the first and last blocks reach outside the range.
+    var from = 0, to = count
+    while from < to and first_k + u64(offsets[from]) < start { from += 1 }
+    while from < to and first_k + u64(offsets[to - 1]) >= end { to -= 1 }
+    if from == to { continue }
+
+    // The last batch is filled up with repeats.
+    offsets[to..to + batch.width].fill(offsets[to - 1])
+    for at in from..to by batch.width {
+      if not @power.any_passes(first_k, offsets[at..at + batch.width]) { continue }
+      for offset in offsets[at..min(at + batch.width, to)] {
+        @test(first_k + u64(offset), edit hits)
       }
     }
   }
 
   hits
+}
+
+fn Search.test(self, k: u64, edit hits: List<u64>) {
+  candidate = @candidates.at(k)
+  if @candidates.passes(candidate) { hits.push(candidate) }
 }

@@ -63,3 +63,32 @@ pub simd fn Sieve.block(self, index: u64) -> Block {
 
   block
 }
+
+// A word seldom has more bits set than this. Writing that many whether or not they're set avoids a
+// branch that the processor can't predict.
+const burst = 12
+
+// Writes the positions of the block's set bits, in rising order, and returns how many there are.
+// The items after those are left with junk in them.
+pub simd fn list_bits(block: Block, edit positions: [i32]) -> Size {
+  require positions.size >= block_size + burst
+
+  var count = 0
+  for at, all_bits in block {
+    var bits = all_bits, to = count
+    loop {
+      edit out = positions[to..to + burst]
+      for i in 0..burst {
+        out[i] = i32(64 * at + bits.trailing_zeros())
+        bits &= bits -% 1
+      }
+
+      if bits == 0 { break }
+      to += burst
+    }
+
+    count += all_bits.count_ones()
+  }
+
+  count
+}

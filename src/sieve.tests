@@ -30,3 +30,13 @@ test "about one candidate in ten is left" {
   block = Sieve(Candidates(Piece { base: 10, order: 997 })).block(5)
   expect 700 < block.sum(bits => bits.count_ones()) < 950
 }
+
+test "a block's set bits are listed in order, however many a word has" (first: u64, last: u64) {
+  var block = [each(u64(0), u64.max_value()); block_words]
+  (block[0], block[block_words - 1]) = (first, last)
+  var positions = List.filled(block_size + burst, i32(0))
+  count = list_bits(block, edit positions)
+
+  all = List.filled_by(block_size, bit => i32(bit))
+  expect positions[..count] == all.filter(bit => (block[bit / 64] >> Int(bit % 64)) & 1 == 1)
+}
