@@ -22,3 +22,5 @@
 ## Other rules
 - A piece that equals 1, which only Φ1(2) does, is left out of the tree.
 - A prime that divides several pieces is shown under each of them.
+- A known factor may be given twice, or be the whole number. Each is checked by itself, so giving a
+  prime twice doesn't say that its square divides the number. 0 and 1 are refused.

@@ -60,6 +60,41 @@ test "a divisor is found if it's at most the limit" with scenarios {
   })
 }
 
+test "a known factor continues the work" with scenarios {
+  with_tool(() => {
+    expect run_command("2 67 761838257287 --limit 100") == printed([
+      "2^67 - 1  (21 digits)",
+      "└─ Φ67(2)",
+      "   ├─ proved prime    193707721",
+      "   └─ proved prime    761838257287",
+      "Fully factored.",
+    ])
+  })
+}
+
+test "a composite known factor is shared out among the pieces, and searched too" with scenarios {
+  with_tool(() => {
+    expect run_command("10 15 --repunit --limit 1 {41 * 31}").stdout.ends_with("Fully factored.\n")
+    expect run_command("2 29 --limit 1 {233 * 1103}").stdout.contains("composite       256999")
+    expect run_command("2 29 --limit 233 {233 * 1103}").stdout.ends_with("Fully factored.\n")
+  })
+}
+
+test "a wrong factor is refused, and no tree is printed" with scenarios {
+  with_tool(() => {
+    expect run_command("2 67 193707721 193707723")
+      == CommandResult { exit_code: 1, stderr: "cyclo: 193707723 doesn't divide 2^67 - 1\n" }
+    expect run_command("10 5 --repunit 3")
+      == CommandResult { exit_code: 1, stderr: "cyclo: 3 doesn't divide (10^5 - 1)/9\n" }
+    expect run_command("2 11 529").exit_code == 1  // 23 divides it, but only once.
+    expect run_command("2 11 0").exit_code == 1
+    expect run_command("2 11 1") == CommandResult {
+      exit_code: 1,
+      stderr: "cyclo: 1 is too small to be a factor of 2^11 - 1\n",
+    }
+  })
+}
+
 test "the number 1 has no leaves" with scenarios {
   last_line = "The number is 1, which has no prime factors."
   with_tool(() => {
@@ -76,6 +111,8 @@ test "a wrong command line is refused" with scenarios {
     expect is_usage_error("10 0", "EXPONENT")
     expect is_usage_error("10 4294967296", "EXPONENT")
     expect is_usage_error("10 5 --limit 1e20", "below 2^64")
+    expect is_usage_error("10 5 -41", "decimal digits")
+    expect is_usage_error("10 5 41x", "decimal digits")
     expect is_usage_error("10 5 --plus --repunit", "choose either --plus or --repunit")
   })
 }

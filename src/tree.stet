@@ -4,6 +4,7 @@ import parallel
 import ./candidates { Candidates }
 import ./cyclotomic { Piece }
 import ./factors { Factors }
+import ./known
 import ./number { Number }
 import ./primality { Label }
 import ./search { Search }
@@ -19,16 +20,19 @@ pub data Branch { piece: Piece, factors: Factors, labels: List<Label> }
 const smallest_round: u64 = 1 << 16
 const largest_round: u64 = 1 << 32
 
-// Finds every prime factor up to `limit`.
-pub fn factor(number: Number, limit: u64) -> Tree {
-  branches = parallel.map(cyclotomic.pieces(number), piece => factor_piece(piece, limit))
+// Uses the known factors, and finds every prime factor up to `limit`.
+pub fn factor(number: Number, known_factors: [Nat], limit: u64) -> Tree {
+  known.check(known_factors, number.value())
+  branches =
+    parallel.map(cyclotomic.pieces(number), piece => factor_piece(piece, known_factors, limit))
   Tree { number, limit, branches }
 }
 
-fn factor_piece(piece: Piece, limit: u64) -> Branch {
+fn factor_piece(piece: Piece, known_factors: [Nat], limit: u64) -> Branch {
   candidates = Candidates(piece)
   var factors = Factors(piece.value())
   for prime in candidates.exceptional_primes() { factors.divide_out(Nat.from_u64(u64(prime))) }
+  known.apply(known_factors, edit factors)
   divide_out_candidates(edit factors, candidates, limit)
 
   labels = factors.parts.map(part => primality.label(part))

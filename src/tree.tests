@@ -22,7 +22,7 @@ fn trial_division(whole: Nat, limit: u64) -> (List<u64>, Nat) {
 
 fn check_against_trial_division(number: Number, limit: u64) {
   var small = List<u64>(), rest = Nat.from_u64(1)
-  for leaf in leaves(factor(number, limit)) {
+  for leaf in leaves(factor(number, [], limit)) {
     if leaf.to_u64() is some(value) and value <= limit {
       small.push(value)
     } else {
@@ -50,11 +50,11 @@ test "so does any base" (base: Base, exponent: SmallExponent, form: Form, limit:
 }
 
 test "a prime that divides a piece twice is found twice" {
-  tree = factor(Number { base: 2, exponent: 182, form: :plus_one }, 2000)
+  tree = factor(Number { base: 2, exponent: 182, form: :plus_one }, [], 2000)
   expect leaves(tree).count(leaf => leaf.to_u64() == 1093) == 2
 }
 
 test "the search stops once only primes are left, however high the limit" {
-  tree = factor(Number { base: 10, exponent: 7, form: :repunit }, u64.max_value())
+  tree = factor(Number { base: 10, exponent: 7, form: :repunit }, [], u64.max_value())
   expect leaves(tree) == [Nat.from_u64(239), Nat.from_u64(4649)]
 }

@@ -1,5 +1,7 @@
-// The largest divisor to try, as it's written on the command line.
+// Numbers as they're written on the command line.
+import big { Nat }
 
+// The largest divisor to try.
 pub data Limit { value: u64 }
 
 pub Limit is Shown {
@@ -16,10 +18,26 @@ pub Limit is FromText {
   }
 }
 
+// A Nat reads at most 5,000 digits by itself, and a factor may be longer.
+pub data KnownFactor { value: Nat }
+
+pub KnownFactor is Shown {
+  fn text(self) -> Text { @value.decimal() }
+}
+
+pub KnownFactor is FromText {
+  misfit = "must be written in decimal digits"
+
+  fn read(text: Str) -> KnownFactor? {
+    KnownFactor { value: try Nat.parse_decimal(text, text.size) }
+  }
+}
+
+expect KnownFactor.read("1".repeat(6000))?.value.decimal() == "1".repeat(6000)
 expect Limit.read("5000") == Limit { value: 5000 }
 expect Limit.read("2e12") == Limit { value: 2_000_000_000_000 }
 expect Limit.read("18446744073709551615") == Limit { value: u64.max_value() }
 
-test "anything else is refused" {
+test "any other limit is refused" {
   expect Limit.read(each("", "e5", "1e", "-1", "1e-1", "1.5e3", "2e19", "1e20", "1e2e3")) is none
 }

@@ -1,0 +1,45 @@
+// Factors that the user already knows. One may be composite, or be spread over several pieces.
+import big { Nat }
+import ./factors { Factors, is_above_one }
+import ./number { exact_quotient }
+
+// Says which of the known factors is wrong, and why.
+pub data Refusal { factor: Nat, reason: Reason }
+
+pub table Reason | message: Str {
+  too_small      | "is too small to be a factor of"
+  not_a_divisor  | "doesn't divide"
+}
+
+// Fails at the first factor that's wrong.
+pub fn check(known: [Nat], whole: Nat) {
+  for factor in known {
+    if not is_above_one(factor) { fail Refusal { factor, reason: :too_small } }
+    division = whole.div_rem(factor) else panic("the factor isn't zero")
+    if not division.remainder.is_zero() { fail Refusal { factor, reason: :not_a_divisor } }
+  }
+}
+
+// Splits a piece's factors as far as the known ones allow. Two known factors that overlap, such as
+// pq and qr, give more than either does alone.
+pub fn apply(known: [Nat], edit factors: Factors) {
+  common = factors.parts.flat_map(part => known.map(factor => part.gcd(factor)))
+  for divisor in coprime_basis(factors.parts + common) { factors.divide_out(divisor) }
+}
+
+// Returns numbers above 1 that share no factor, and of which each given number is a product.
+fn coprime_basis(take pending: List<Nat>) -> List<Nat> {
+  var basis = List<Nat>()
+  while pending.pop() is some(next) {
+    if not is_above_one(next) { continue }
+    if basis.find_where(other => is_above_one(other.gcd(next))) is some(at) {
+      other = basis.swap_remove(at)
+      common = other.gcd(next)
+      pending.extend([exact_quotient(other, common), exact_quotient(next, common), common])
+    } else {
+      basis.push(next)
+    }
+  }
+
+  basis
+}
