@@ -30,8 +30,28 @@ pub fn label(n: Nat) -> Label {
     return if is_prime { :proved_prime } else { :composite }
   }
 
+  if n.count_ones() == n.bit_length() {
+    return if is_mersenne_prime(n) { :proved_prime } else { :composite }
+  }
+
   passes = screening_bases.all(base => passes_strong_test(n, base)) and passes_lucas_test(n)
   if passes { :probably_prime } else { :composite }
+}
+
+// The Lucas-Lehmer test, which settles whether an n = 2^bits - 1 above 3 is prime. It needs no long
+// division, since 2^bits is 1 modulo n.
+fn is_mersenne_prime(n: Nat) -> Bool {
+  bits = n.bit_length()
+  if word.prime_factors(bits) != [bits] { return false }
+
+  minus_two = minus(n, Nat.from_u64(2))
+  var s = Nat.from_u64(4)
+  for _ in 2..bits {
+    s = s.mul(s).add(minus_two)
+    while s.bit_length() > bits { s = s.low_bits(bits).add(s.shr(bits)) }
+  }
+
+  s.is_zero() or s == n
 }
 
 // The Miller-Rabin test, which every odd prime that's above the base passes.

@@ -48,3 +48,11 @@ test "each test passes the primes and its known pseudoprimes, and nothing else" 
     expect passes_lucas_test(number) == (is_prime or [989, 3239, 5777].has(n))
   }
 }
+
+test "the Mersenne primes are proved, and the other Mersenne numbers are composite" {
+  exponents = [2, 3, 5, 7, 13, 17, 19, 31, 61, 89, 107, 127, 521, 607]
+  for bits in 2..=620 {
+    n = minus(one.shl(bits), one)
+    expect label(n) == if exponents.has(bits) { :proved_prime } else { :composite }
+  }
+}
