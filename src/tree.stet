@@ -45,17 +45,17 @@ fn divide_out_candidates(edit factors: Factors, candidates: Candidates, limit: u
   var start: u64 = 1
   while start < end {
     size = min(start.clamp(smallest_round, largest_round), end - start)
-    if is_worth_labeling(factors, start) and has_only_primes(factors) { return }
+    if is_worth_labeling(factors, size) and has_only_primes(factors) { return }
 
     for hit in search.hits(start, start + size) { factors.divide_out(Nat.from_u64(hit)) }
     start += size
   }
 }
 
-// Labeling a long number can take far longer than the search that it would cut short. It costs
+// Labeling a long number can take far longer than the round that it might save. It costs
 // about as much as trying 100 candidates for the cube of the number's size in words.
-fn is_worth_labeling(factors: Factors, tried: u64) -> Bool {
-  factors.parts.all(part => 100.0 * F64(part.limbs.size).powi(3) <= F64(max(tried, smallest_round)))
+fn is_worth_labeling(factors: Factors, round_size: u64) -> Bool {
+  factors.parts.all(part => 100.0 * F64(part.limbs.size).powi(3) <= F64(round_size))
 }
 
 fn has_only_primes(factors: Factors) -> Bool {
