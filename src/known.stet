@@ -11,8 +11,12 @@ pub table Reason | message: Str {
   not_a_divisor  | "doesn't divide"
 }
 
+pub spec fn is_factor(factor: Int, whole: Int) -> Bool { factor > 1 and whole % factor == 0 }
+
 // Fails at the first factor that's wrong.
 pub fn check(known: [Nat], whole: Nat) {
+  claim succeeds == every factor in known { is_factor(factor.value(), whole.value()) }
+
   for factor in known {
     if not is_above_one(factor) { fail Refusal { factor, reason: :too_small } }
     division = whole.div_rem(factor) else panic("the factor isn't zero")
@@ -23,6 +27,8 @@ pub fn check(known: [Nat], whole: Nat) {
 // Splits a piece's factors as far as the known ones allow. Two known factors that overlap, such as
 // pq and qr, give more than either does alone.
 pub fn apply(known: [Nat], edit factors: Factors) {
+  claim factors.whole == old factors.whole
+
   common = factors.parts.flat_map(part => known.map(factor => part.gcd(factor)))
   for divisor in coprime_basis(factors.parts + common) { factors.divide_out(divisor) }
 }

@@ -9,7 +9,18 @@ pub type Form = minus_one | plus_one | repunit
 
 pub data Number { base: Base, exponent: Exponent, form: Form }
 
+// What the number is, for claims.
+pub spec fn Number.exact(self) -> Int {
+  match @form {
+    :minus_one => big.power(@base, @exponent) - 1
+    :plus_one => big.power(@base, @exponent) + 1
+    :repunit => (big.power(@base, @exponent) - 1) / (@base - 1)
+  }
+}
+
 pub fn Number.value(self) -> Nat {
+  claim result.value() == @exact()
+
   match @form {
     :minus_one => power_minus_one(@base, @exponent)
     :plus_one => Nat.from_u64(@base).pow(@exponent).add(Nat.from_u64(1))
@@ -26,11 +37,15 @@ pub fn Number.formula(self) -> Text {
 }
 
 pub fn power_minus_one(base: Base, exponent: Size) -> Nat {
+  claim result.value() == big.power(base, exponent) - 1
+
   Nat.from_u64(base).pow(exponent).checked_sub(Nat.from_u64(1)) else panic("a power is at least 1")
 }
 
 // Long division, for a divisor that algebra guarantees.
 pub fn exact_quotient(dividend: Nat, divisor: Nat) -> Nat {
+  claim divisor.value() > 0 and result.value() == dividend.value() / divisor.value()
+
   division = dividend.div_rem(divisor) else panic("the divisor isn't zero")
   if not division.remainder.is_zero() { panic("algebra guarantees that the division is exact") }
   division.quotient

@@ -3,7 +3,7 @@ import big { Nat }
 import parallel
 import ./candidates { Candidates }
 import ./cyclotomic { Piece }
-import ./factors { Factors }
+import ./factors { Factors, product }
 import ./known
 import ./number { Number }
 import ./primality { Label }
@@ -22,15 +22,62 @@ const largest_round: u64 = 1 << 32
 
 // Uses the known factors, and finds every prime factor up to `limit`.
 pub fn factor(number: Number, known_factors: [Nat], limit: u64) -> Tree {
-  known.check(known_factors, number.value())
-  branches =
-    parallel.map(cyclotomic.pieces(number), piece => factor_piece(piece, known_factors, limit))
+  // The leaves multiply back to exactly the number.
+  claim if succeeds {
+    result.number == number and product_of_leaves(result.branches) == number.exact()
+  }
+
+  // There's a tree if the known factors are all right, and otherwise there's none.
+  claim succeeds == every given in known_factors { known.is_factor(given.value(), number.exact()) }
+
+  whole = number.value()
+  known.check(known_factors, whole)
+
+  pieces = cyclotomic.pieces(number)
+  values = parallel.map(pieces, piece => piece.value())
+  if multiply(values).compare(whole) != 0 { panic("algebra guarantees the product of the pieces") }
+
+  branches = parallel.filled_by(
+    pieces.size,
+    at => factor_piece(pieces[at], values[at], known_factors, limit),
+  )
+  proof leaves_multiply_to_pieces(branches, values)
   Tree { number, limit, branches }
 }
 
-fn factor_piece(piece: Piece, known_factors: [Nat], limit: u64) -> Branch {
+spec fn product_of_leaves(branches: [Branch]) -> Int {
+  last = branches.last() else return 1
+  product_of_leaves(branches[..branches.size - 1]) * product(last.factors.parts)
+}
+
+proof fn leaves_multiply_to_pieces(branches: [Branch], values: [Nat]) {
+  require branches.size == values.size
+  require every at, branch in branches { product(branch.factors.parts) == values[at].value() }
+  claim product_of_leaves(branches) == product(values)
+
+  if values.size > 0 {
+    leaves_multiply_to_pieces(branches[..values.size - 1], values[..values.size - 1])
+  }
+}
+
+fn multiply(numbers: [Nat]) -> Nat {
+  claim result.value() == product(numbers)
+
+  var total = Nat.from_u64(1)
+  for at, next in numbers {
+    invariant total.value() == product(numbers[..at])
+
+    total = total.mul(next)
+  }
+
+  total
+}
+
+fn factor_piece(piece: Piece, value: Nat, known_factors: [Nat], limit: u64) -> Branch {
+  claim product(result.factors.parts) == value.value()
+
   candidates = Candidates(piece)
-  var factors = Factors(piece.value())
+  var factors = Factors(value)
   for prime in candidates.exceptional_primes() { factors.divide_out(Nat.from_u64(u64(prime))) }
   known.apply(known_factors, edit factors)
   divide_out_candidates(edit factors, candidates, limit)
@@ -40,6 +87,8 @@ fn factor_piece(piece: Piece, known_factors: [Nat], limit: u64) -> Branch {
 }
 
 fn divide_out_candidates(edit factors: Factors, candidates: Candidates, limit: u64) {
+  claim factors.whole == old factors.whole
+
   search = Search(candidates)
   end = candidates.end(limit)
   var start: u64 = 1
