@@ -1,4 +1,5 @@
 // The form that a piece's prime factors have to take, and the equation that tests one.
+import big
 import ./cyclotomic { Order, Piece }
 import ./number { Base }
 import ./word
@@ -23,7 +24,11 @@ pub fn Candidates.step(self) -> u64 { 2 * u64(@exponent) }
 pub fn Candidates.at(self, k: u64) -> u64 { k * @step() + 1 }
 
 // Returns the first k whose candidate is above the limit.
-pub fn Candidates.end(self, limit: u64) -> u64 { limit.ceil_div(@step()) }
+pub fn Candidates.end(self, limit: u64) -> u64 {
+  claim every k: u64 { (k < result) == (k * 2 * @exponent + 1 <= limit) }
+
+  limit.ceil_div(@step())
+}
 
 // For a prime factor p, base^((p - 1)/2) is (base^exponent)^k, so it's known whether the base is a
 // square modulo p. For base 2 and an odd order, this is the rule that p is 1 or 7 modulo 8.
@@ -34,6 +39,7 @@ pub fn Candidates.fits_square_rule(self, k: u64) -> Bool {
 // Tests one candidate, without touching the long number.
 pub fn Candidates.passes(self, candidate: u64) -> Bool {
   require candidate > 1
+  claim result == ((big.power(@base, @exponent) + if @is_plus { 1 } else { -1 }) % candidate == 0)
 
   word.pow_mod(@base, @exponent, candidate) == if @is_plus { candidate - 1 } else { 1 }
 }

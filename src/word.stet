@@ -1,4 +1,5 @@
 // Number theory on numbers that fit in a machine word.
+import big
 
 // Returns the primes that divide n, each once and in rising order.
 pub fn prime_factors(n: Int) -> List<Int> {
@@ -63,14 +64,17 @@ pub fn jacobi(a: u64, n: u64) -> Int {
 
 pub fn mul_mod(a: u64, b: u64, modulus: u64) -> u64 {
   require a < modulus
+  claim result == a * b % modulus
 
   a.mul_high(b).div_wide(a *% b, modulus).1
 }
 
 pub fn pow_mod(base: u64, exponent: Size, modulus: u64) -> u64 {
   require modulus > 0
+  claim result == big.power(base, exponent) % modulus
 
   if exponent == 0 { return 1 % modulus }
+  proof big.square_and_multiply_mod(base, exponent, 0, modulus)
   half = pow_mod(base, exponent / 2, modulus)
   square = mul_mod(half, half, modulus)
   if exponent % 2 == 1 { mul_mod(square, base, modulus) } else { square }
