@@ -1,0 +1,80 @@
+#!/usr/bin/env python3
+"""Reads the trees that the built program prints, and checks them with Python's own arithmetic.
+
+Only the built program runs the vector code and uses several cores.
+"""
+import math
+import os
+import random
+import re
+import subprocess
+import sys
+
+sys.set_int_max_str_digits(0)
+LEAF = re.compile(r"─ (proved prime|probably prime|composite) +(\d+)(?:\^(\d+))?")
+FORMS = {
+    None: lambda b, n: b**n - 1,
+    "--plus": lambda b, n: b**n + 1,
+    "--repunit": lambda b, n: (b**n - 1) // (b - 1),
+}
+rng = random.Random(1)
+
+
+def is_prime(n):
+    if n < 4:
+        return n > 1
+    twos = ((n - 1) & (1 - n)).bit_length() - 1
+    for _ in range(20 if n.bit_length() < 500 else 2):
+        x = pow(rng.randrange(2, n - 1), (n - 1) >> twos, n)
+        if x != 1 and all(pow(x, 1 << i, n) != n - 1 for i in range(twos)):
+            return False
+    return True
+
+
+def primorial(limit):
+    return math.prod(p for p in range(2, limit + 1) if is_prime(p))
+
+
+def leaves(base, exponent, form, limit, known=()):
+    """Returns each leaf's label by its value, after checking the labels and the product."""
+    arguments = [base, exponent, *known, "--limit", limit] + ([form] if form else [])
+    command = [os.environ["PROGRAM"], *map(str, arguments)]
+    tree = subprocess.run(command, check=True, capture_output=True, encoding="utf-8").stdout
+    labels, product = {}, 1
+    for label, digits, power in LEAF.findall(tree):
+        leaf = int(digits)
+        assert leaf > 1 and is_prime(leaf) == (label != "composite"), (arguments, leaf)
+        labels[leaf] = label
+        product *= leaf ** int(power or 1)
+    assert product == FORMS[form](base, exponent), arguments
+    return labels
+
+
+def composites(labels):
+    return [leaf for leaf, label in labels.items() if label == "composite"]
+
+
+# No small prime is left in a composite, for bases of every size.
+small_primes = primorial(100_000)
+for _ in range(400):
+    base = rng.randrange(2, 1 << rng.choice([2, 4, 4, 10, 11, 32, 50, 51, 64]))
+    case = (base, rng.randint(1, 900 // base.bit_length()), rng.choice(list(FORMS)), 100_000)
+    assert all(math.gcd(leaf, small_primes) == 1 for leaf in composites(leaves(*case))), case
+
+# Giving back a deeper search's leaves, shuffled and multiplied in pairs that overlap, loses nothing.
+deep = leaves(3, 420, None, "1e10")
+primes = [leaf for leaf in deep if leaf not in composites(deep)]
+rng.shuffle(primes)
+assert leaves(3, 420, None, 1, [primes[0]] + [p * q for p, q in zip(primes, primes[1:])]) == deep
+
+# A thousand ones, and then the same with two published factors that are beyond the limit.
+ones = leaves(10, 1000, "--repunit", "1e11")
+assert 10893295001 in ones and len(composites(ones)) == 3
+ones = leaves(10, 1000, "--repunit", "1e11", [14103673319201, 176144543406001])
+assert ones[1680588011350901] == "proved prime" and len(composites(ones)) == 1
+
+# Published factors that take billions of candidates to reach.
+assert 190274191361 in leaves(2, 4096, "--plus", "2e11")
+assert 2710954639361 in leaves(2, 8192, "--plus", "3e12")
+assert leaves(2, 64, "--plus", "18446744073709551615").keys() == {274177, 67280421310721}
+assert leaves(2, 4423, None, "1e9") == {2**4423 - 1: "proved prime"}
