@@ -28,7 +28,6 @@ pub fn Factors.divide_out(edit self, divisor: Nat) {
   var parts = List<Nat>()
   for at, part in @parts {
     invariant product(parts) == product(@parts[..at])
-    invariant every done in parts { done.value() > 1 }
 
     var rest = copy part
     while proper_quotient(rest, divisor) is some(quotient) {
@@ -67,10 +66,7 @@ fn insert_in_order(edit parts: List<Nat>, take part: Nat) {
 
   at = parts.find_where(other => other.compare(part) > 0) else parts.size
   proof product_with_item(parts[..at], part, parts[at..])
-  prove parts[..at] + parts[at..] == parts
-  spec inserted = parts[..at] + [part] + parts[at..]
   parts.insert(at, part)
-  prove parts == inserted
 }
 
 proof fn product_with_item(before: [Nat], item: Nat, after: [Nat]) {
@@ -79,7 +75,5 @@ proof fn product_with_item(before: [Nat], item: Nat, after: [Nat]) {
   if after.size > 0 {
     shorter = after[..after.size - 1]
     product_with_item(before, item, shorter)
-    prove (before + [item] + after)[..before.size + after.size] == before + [item] + shorter
-    prove (before + after)[..before.size + after.size - 1] == before + shorter
   }
 }

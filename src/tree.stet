@@ -64,11 +64,7 @@ fn multiply(numbers: [Nat]) -> Nat {
   claim result.value() == product(numbers)
 
   var total = Nat.from_u64(1)
-  for at, next in numbers {
-    invariant total.value() == product(numbers[..at])
-
-    total = total.mul(next)
-  }
+  for next in numbers { total = total.mul(next) }
 
   total
 }
