@@ -1,0 +1,58 @@
+import random
+
+type SmallBase = u64 where 2 <= it <= 50
+type Extra = Int where 0 <= it <= 500
+
+fn reduced(ring: Ring, n: Integer) -> Nat {
+  (n.div_rem_floor(ring.modulus.to_integer()) else panic("it isn't zero")).remainder.magnitude
+}
+
+// Squares and multiplies a few times, beside the library's arithmetic.
+fn check_products(ring: Ring, a: Nat, b: Nat, multiplier: Multiplier, less: u32) {
+  var x = ring.residue(a), plain = a.to_integer()
+  for _ in 0..3 {
+    ring.square(edit x, multiplier, less)
+    plain = reduced(ring, plain.mul(plain).mul_int(Int(multiplier)).sub_int(less)).to_integer()
+    expect ring.value(x) == plain.magnitude
+  }
+
+  x = ring.residue(a)
+  ring.multiply(edit x, ring.residue(b), less)
+  expect ring.value(x) == reduced(ring, a.mul(b).to_integer().sub_int(less))
+}
+
+fn random_below(ring: Ring, seed: u64) -> Nat {
+  var rng = random.new(seed)
+  bytes = List.filled_by(8 * ring.modulus.limbs.size, _ => u8(rng.below(256)))
+  reduced(ring, Nat.from_bytes(bytes).to_integer())
+}
+
+test "products are those of long multiplication" (
+  base: SmallBase,
+  extra: Extra,
+  is_plus: Bool,
+  seed: u64,
+  multiplier: Multiplier,
+  less: u32,
+) {
+  ring = Ring.of(base, 1536 / base.bit_width() + extra, is_plus) else panic("it's long enough")
+  check_products(ring, random_below(ring, seed), random_below(ring, ~seed), multiplier, less)
+}
+
+test "so they are at both ends of the ring" {
+  ring = Ring.of(each(u64(2), 10), 521, each(false, true)) else panic("it's long enough")
+  n = reduced(ring, Integer.from_int(each(-2, -1, 0, 1)))
+  expect ring.value(ring.residue(n)) == n
+  check_products(ring, n, n, 41, 2)
+}
+
+test "a residue with only large digits is multiplied the long way" {
+  ring = Ring.of(10, 717, each(false, true)) else panic("it's long enough")
+  fours = Nat.parse_decimal("4".repeat(717)) else panic("it's a number")
+  expect ring.residue(fours).norm > ring.room
+  check_products(ring, fours, random_below(ring, 1), 41, 2)
+}
+
+expect Ring.of(2, 127, false) is none and Ring.of(2, 300, false) is none
+expect Ring.of(1_000_003, 1000, false) is none
+expect Ring.of(10, 10_007, false)?.digit_count() == 2048
