@@ -41,7 +41,7 @@ pub fn Candidates.passes(self, candidate: u64) -> Bool {
   require candidate > 1
   claim result == ((big.power(@base, @exponent) + if @is_plus { 1 } else { -1 }) % candidate == 0)
 
-  word.pow_mod(@base, @exponent, candidate) == if @is_plus { candidate - 1 } else { 1 }
+  word.pow_mod(@base, u64(@exponent), candidate) == if @is_plus { candidate - 1 } else { 1 }
 }
 
 // The repunit of 7 ones is 239 * 4649.

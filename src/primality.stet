@@ -1,5 +1,8 @@
 // Decides what can honestly be said about whether a number is prime.
 import big { Nat }
+import ./modular { LongDivision, Modular }
+import ./number { Base }
+import ./ring { Ring }
 import ./word
 
 pub table Label  | text: Str {
@@ -11,6 +14,7 @@ pub table Label  | text: Str {
 // No composite below this bound passes the strong test to all of these bases (Sorenson and Webster,
 // "Strong pseudoprimes to twelve prime bases", 2017).
 const proving_bases: [u64] = [2, 3, 5, 7, 11, 13, 17, 19, 23, 29, 31, 37, 41]
+const product_of_bases: u64 = 2 * 3 * 5 * 7 * 11 * 13 * 17 * 19 * 23 * 29 * 31 * 37 * 41
 const proving_bound = Nat.parse_decimal("3317044064679887385961981") else panic("it's a number")
 
 // What's left of a piece of base b tends to pass the strong test to base b, prime or not. So a base
@@ -19,14 +23,22 @@ const screening_bases: [u64] = [41, 2]
 
 const one = Nat.from_u64(1)
 
-pub fn label(n: Nat) -> Label {
+// Stands for base^exponent + 1 if `is_plus`, or else base^exponent - 1.
+pub data Multiple { base: Base, exponent: Size, is_plus: Bool }
+
+// Labels a divisor of `multiple`. A long one is tested modulo that, if it's quicker.
+pub fn label(n: Nat, multiple: Multiple? = none) -> Label {
   require n.compare(one) > 0
 
-  if n.to_u64() is some(small) and proving_bases.has(small) { return :proved_prime }
-  if proving_bases.any(prime => remainder(n, prime) == 0) { return :composite }
+  if n.to_u64() is some(small) {
+    return if is_prime_word(small) { :proved_prime } else { :composite }
+  }
+
+  if remainder(n, product_of_bases).gcd(product_of_bases) > 1 { return :composite }
 
   if n.compare(proving_bound) < 0 {
-    is_prime = proving_bases.all(base => passes_strong_test(n, base))
+    plain = LongDivision { modulus: n }
+    is_prime = proving_bases.all(base => passes_strong_test(n, base, plain))
     return if is_prime { :proved_prime } else { :composite }
   }
 
@@ -34,72 +46,117 @@ pub fn label(n: Nat) -> Label {
     return if is_mersenne_prime(n) { :proved_prime } else { :composite }
   }
 
-  passes = screening_bases.all(base => passes_strong_test(n, base)) and passes_lucas_test(n)
+  passes = if quicker_ring(n, multiple) is some(ring) {
+    passes_baillie_psw(n, ring)
+  } else {
+    passes_baillie_psw(n, LongDivision { modulus: n })
+  }
+
   if passes { :probably_prime } else { :composite }
 }
 
-// The Lucas-Lehmer test, which settles whether an n = 2^bits - 1 above 3 is prime. It needs no long
-// division, since 2^bits is 1 modulo n.
+fn quicker_ring(n: Nat, multiple: Multiple?) -> Ring? {
+  if n.limbs.size < 12 { return none }
+  Multiple { base, exponent, is_plus } = try multiple
+  ring = try Ring.of(base, exponent, is_plus)
+  if n.limbs.size * n.limbs.size >= ring.digit_count() { ring } else { none }
+}
+
+// The same tests as for any n below the proving bound, without a long number.
+fn is_prime_word(n: u64) -> Bool {
+  if proving_bases.any(prime => n % prime == 0) { return proving_bases.has(n) }
+
+  twos = (n - 1).trailing_zeros()
+  proving_bases.all(base => {
+    var x = word.pow_mod(base, (n - 1) >> twos, n)
+    if x == 1 { return true }
+    for _ in 0..twos {
+      if x == n - 1 { return true }
+      x = word.mul_mod(x, x, n)
+    }
+
+    false
+  })
+}
+
+// Settles whether an n = 2^bits - 1 above 3 is prime.
 fn is_mersenne_prime(n: Nat) -> Bool {
   bits = n.bit_length()
   if word.prime_factors(bits) != [bits] { return false }
 
-  minus_two = minus(n, Nat.from_u64(2))
-  var s = Nat.from_u64(4)
-  for _ in 2..bits {
-    s = s.mul(s).add(minus_two)
-    while s.bit_length() > bits { s = s.low_bits(bits).add(s.shr(bits)) }
+  if Ring.of(2, bits, is_plus: false) is some(ring) {
+    passes_lucas_lehmer(bits, ring)
+  } else {
+    passes_lucas_lehmer(bits, LongDivision { modulus: n })
   }
+}
 
-  s.is_zero() or s == n
+fn passes_lucas_lehmer(bits: Int, modulo: any Modular) -> Bool {
+  var s = modulo.residue(Nat.from_u64(4))
+  for _ in 2..bits { modulo.square(edit s, 1, 2) }
+  modulo.value(s).is_zero()
+}
+
+// In these tests, `modulo` works modulo any multiple of n.
+fn passes_baillie_psw(n: Nat, modulo: any Modular) -> Bool {
+  screening_bases.all(base => passes_strong_test(n, base, modulo)) and passes_lucas_test(n, modulo)
 }
 
 // The Miller-Rabin test, which every odd prime that's above the base passes.
-fn passes_strong_test(n: Nat, base: u64) -> Bool {
+fn passes_strong_test(n: Nat, base: u64, modulo: any Modular) -> Bool {
   minus_one = minus(n, one)
   (odd, twos) = split_off_twos(minus_one)
 
-  // On long numbers this is up to three times as fast as big.pow_mod, whose products are quadratic.
-  var x = copy one
+  var x = modulo.residue(one)
   for bit in reverse 0..odd.bit_length() {
-    x = x.mul(x)
-    if odd.has_bit(bit) { x = x.mul(Nat.from_u64(base)) }
-    x = reduce(x, n)
+    modulo.square(edit x, if odd.has_bit(bit) { base } else { 1 }, 0)
   }
 
-  if x == one { return true }
-  for _ in 0..twos {
-    if x == minus_one { return true }
-    x = reduce(x.mul(x), n)
+  var value = reduce(modulo.value(x), n)
+  if value == one { return true }
+
+  // It passes if -1 comes up within twos - 1 squarings. Looking is slow, and after -1 there are
+  // only ones, so this skips ahead, and tries a shorter stride if it lands on a 1.
+  var left = twos - 1, stride = left
+  while value != minus_one {
+    stride = min(stride, left)
+    if stride == 0 { return false }
+
+    var ahead = copy x
+    for _ in 0..stride { modulo.square(edit ahead, 1, 0) }
+    landed = reduce(modulo.value(ahead), n)
+    if landed == one { stride /= 2 } else { (x, value, left) = (ahead, landed, left - stride) }
   }
 
-  false
+  true
 }
 
 // The extra strong Lucas test with Baillie's parameters, which every odd prime passes. It follows
 // the sequence V(0) = 2, V(1) = p, V(k + 1) = p V(k) - V(k - 1), modulo n.
-fn passes_lucas_test(n: Nat) -> Bool {
-  p = Nat.from_u64(lucas_parameter(n) else return false)
+fn passes_lucas_test(n: Nat, modulo: any Modular) -> Bool {
+  p = lucas_parameter(n) else return false
   two = Nat.from_u64(2)
   (odd, twos) = split_off_twos(n.add(one))
 
   // These are V(k) and V(k + 1), where k is the bits of `odd` that have been read.
-  var v = copy two, next = copy p
+  var v = modulo.residue(two), next = modulo.residue(Nat.from_u64(p))
   for bit in reverse 0..odd.bit_length() {
-    between = product_minus(v, next, p, n)
-    (v, next) = if odd.has_bit(bit) {
-      (between, product_minus(next, next, two, n))
+    if odd.has_bit(bit) {
+      modulo.multiply(edit v, next, u32(p))
+      modulo.square(edit next, 1, 2)
     } else {
-      (product_minus(v, v, two, n), between)
+      modulo.multiply(edit next, v, u32(p))
+      modulo.square(edit v, 1, 2)
     }
   }
 
   // The companion sequence U is 0 exactly where 2 V(k + 1) = p V(k).
-  is_u_zero = reduce(next.mul(two), n) == reduce(v.mul(p), n)
-  if is_u_zero and (v == two or v.add(two) == n) { return true }
+  last = reduce(modulo.value(v), n)
+  is_u_zero = reduce(modulo.value(next).mul(two), n) == reduce(last.mul(Nat.from_u64(p)), n)
+  if is_u_zero and (last == two or last.add(two) == n) { return true }
   for _ in 1..twos {
-    if v.is_zero() { return true }
-    v = product_minus(v, v, two, n)
+    if reduce(modulo.value(v), n).is_zero() { return true }
+    modulo.square(edit v, 1, 2)
   }
 
   false
@@ -129,9 +186,6 @@ fn split_off_twos(n: Nat) -> (Nat, Int) {
   twos = n.trailing_zeros() else panic("n is positive")
   (n.shr(twos), twos)
 }
-
-// Returns a * b - c modulo n, for a c that's at most n.
-fn product_minus(a: Nat, b: Nat, c: Nat, n: Nat) -> Nat { reduce(a.mul(b).add(minus(n, c)), n) }
 
 fn minus(a: Nat, b: Nat) -> Nat { a.checked_sub(b) else panic("b is at most a") }
 

@@ -5,11 +5,9 @@
 // modulus does (Crandall and Fagin, "Discrete weighted transforms and large-integer arithmetic").
 import big { Integer, Nat }
 import ./fourier { Transform }
+import ./modular { Modular, Multiplier }
 import ./number { Base }
 import ./rows { Row, minus, minus_product, plus, plus_product, rounded_product, rounder, times }
-
-// What a product may be multiplied by, without outgrowing a float.
-pub type Multiplier = u64 where it <= 64
 
 // Larger digits than this never fit a transform, and smaller ones would take too long to carry.
 const most_digit_bits = 22.0
@@ -76,7 +74,32 @@ fn usual_norm(places: [Places]) -> F64 {
 
 pub fn Ring.digit_count(self) -> Size { 8 * @places.size }
 
-pub fn Ring.residue(self, n: Nat) -> Residue {
+pub Ring is Modular {
+  Value = Residue
+
+  fn residue(self, n: Nat) -> Residue { @to_digits(n) }
+  fn value(self, x: Residue) -> Nat { @from_digits(x) }
+
+  fn square(self, edit x: Residue, multiplier: Multiplier, less: u32) {
+    if x.norm > @room {
+      x = @long_product(x, x, multiplier, less)
+    } else {
+      @transform.square(edit x.digits)
+      @settle(edit x, @transform.scale(), multiplier, less)
+    }
+  }
+
+  fn multiply(self, edit x: Residue, y: Residue, less: u32) {
+    if max(x.norm, y.norm) > @room {
+      x = @long_product(x, y, 1, less)
+    } else {
+      @transform.multiply(edit x.digits, y.digits)
+      @settle(edit x, @transform.scale(), 1, less)
+    }
+  }
+}
+
+fn Ring.to_digits(self, n: Nat) -> Residue {
   var digits = List.filled(@transform.room(), [0.0; 8])
   var rest = (n.div_rem(@modulus) else panic("the modulus isn't zero")).remainder
   for at in 0..@digit_count() {
@@ -95,8 +118,7 @@ pub fn Ring.residue(self, n: Nat) -> Residue {
   x
 }
 
-// Returns the number below the modulus that x stands for.
-pub fn Ring.value(self, x: Residue) -> Nat {
+fn Ring.from_digits(self, x: Residue) -> Nat {
   (total, _) = @stretch(x, 0, @digit_count())
   division = total.div_rem_floor(@modulus.to_integer()) else panic("the modulus isn't zero")
   division.remainder.magnitude
@@ -116,28 +138,6 @@ fn Ring.stretch(self, x: Residue, start: Size, end: Size) -> (Integer, Integer) 
 }
 
 fn whole(x: F64) -> Int { x.round().to_int() else panic("a digit is below 2^53") }
-
-// Replaces x with x^2 * multiplier - less.
-pub fn Ring.square(self, edit x: Residue, multiplier: Multiplier, less: u32) {
-  if x.norm > @room {
-    x = @long_product(x, x, multiplier, less)
-    return
-  }
-
-  @transform.square(edit x.digits)
-  @settle(edit x, @transform.scale(), multiplier, less)
-}
-
-// Replaces x with x * y - less.
-pub fn Ring.multiply(self, edit x: Residue, y: Residue, less: u32) {
-  if max(x.norm, y.norm) > @room {
-    x = @long_product(x, y, 1, less)
-    return
-  }
-
-  @transform.multiply(edit x.digits, y.digits)
-  @settle(edit x, @transform.scale(), 1, less)
-}
 
 // This is for the rare residue with so many large digits that a transform might round wrongly.
 fn Ring.long_product(self, x: Residue, y: Residue, multiplier: Multiplier, less: u32) -> Residue {

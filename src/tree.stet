@@ -6,7 +6,7 @@ import ./cyclotomic { Piece }
 import ./factors { Factors, product }
 import ./known
 import ./number { Number }
-import ./primality { Label }
+import ./primality { Label, Multiple }
 import ./search { Search }
 
 pub data Tree { number: Number, limit: u64, branches: List<Branch> }
@@ -78,7 +78,13 @@ fn factor_piece(piece: Piece, value: Nat, known_factors: [Nat], limit: u64) -> B
   known.apply(known_factors, edit factors)
   divide_out_candidates(edit factors, candidates, limit)
 
-  labels = factors.parts.map(part => primality.label(part))
+  multiple = Multiple {
+    base: piece.base,
+    exponent: candidates.exponent,
+    is_plus: candidates.is_plus,
+  }
+
+  labels = factors.parts.map(part => primality.label(part, multiple))
   Branch { piece, factors, labels }
 }
 

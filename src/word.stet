@@ -69,7 +69,7 @@ pub fn mul_mod(a: u64, b: u64, modulus: u64) -> u64 {
   a.mul_high(b).div_wide(a *% b, modulus).1
 }
 
-pub fn pow_mod(base: u64, exponent: Size, modulus: u64) -> u64 {
+pub fn pow_mod(base: u64, exponent: u64, modulus: u64) -> u64 {
   require modulus > 0
   claim result == big.power(base, exponent) % modulus
 

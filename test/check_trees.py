@@ -78,3 +78,12 @@ assert 190274191361 in leaves(2, 4096, "--plus", "2e11")
 assert 2710954639361 in leaves(2, 8192, "--plus", "3e12")
 assert leaves(2, 64, "--plus", "18446744073709551615").keys() == {274177, 67280421310721}
 assert leaves(2, 4423, None, "1e9") == {2**4423 - 1: "proved prime"}
+
+# Long leaves, which are labeled by Fourier transforms of several sizes. The primes are published.
+assert list(leaves(10, 1031, "--repunit", "1e6").values()) == ["probably prime"]
+assert list(leaves(3, 4177, "--repunit", "1e6").values()) == ["probably prime"]
+assert leaves(2, 5807, "--plus", "1e6")[(2**5807 + 1) // 3] == "probably prime"
+assert leaves(46, 512, "--plus", "1e6") == {46**512 + 1: "probably prime"}
+for base in [2, 3, 7, 10, 12, 99, 1001, 65537]:
+    for form in [None, "--plus"]:
+        leaves(base, rng.randint(1500, 4000) // base.bit_length(), form, "1e6")
