@@ -1,107 +1,190 @@
-// Tests a batch of candidates side by side. Hits are rare, so it only says whether the batch has
-// one.
+// Tests a batch of candidates side by side. Hits are rare, so a batch that has one is then tested
+// again, one candidate at a time.
 import ./candidates { Candidates }
+import ./chain { Chain, Head }
+import ./rows { Row, minus, minus_product, plus, plus_product, rounded_product, times }
 
 // Each product has to wait for the one before it, so it takes this many to keep a core busy.
-pub const width = 32
+pub const width = 64
+const height = width / 8
 
-// The float kernel is exact while the base and the candidates are at most this.
-const float_bound: u64 = 1 << 50
+// The candidate at offset i is first + i * stride.
+pub data Progression { first: u64, stride: u64 }
 
-// Adding this and taking it away again rounds a float below 2^51 to a whole number.
-const rounder = F64(3 << 51)
+pub fn Progression.at(self, offset: Size) -> u64 { @first + u64(offset) * @stride }
 
-// A power is worked out from the exponent's top bit down. The first few steps are the same for
-// every candidate, so `head` has their result, and `steps` is the number of bits that are left.
-pub type Power { candidates: Candidates, head: u64, steps: Int } where 0 <= steps < 64
+// Tests the candidates in one range. It has a chain if they and the base are small enough for
+// floats.
+pub type Power { candidates: Candidates, chain: Chain? }
 
-pub fn Power.new(candidates: Candidates) -> Power {
-  for steps in 0..candidates.exponent.bit_width() - 1 {
-    head = candidates.base.checked_pow(candidates.exponent >> steps) else continue
-    if head <= float_bound { return Power { candidates, head, steps } }
-  }
-
-  Power { candidates, head: candidates.base, steps: candidates.exponent.bit_width() - 1 }
+pub fn Power.new(candidates: Candidates, least: u64, most: u64) -> Power {
+  Power { candidates, chain: Chain.of(candidates, least, most) }
 }
 
-// Returns true if Candidates.passes holds for any k that's `first_k` plus one of the offsets. Those
-// are in rising order, and the candidates are at least 5.
-pub fn Power.any_passes(self, first_k: u64, offsets: [i32]) -> Bool {
-  require offsets.size == width
-
-  largest = @candidates.at(first_k + u64(offsets[width - 1]))
-  if max(largest, @candidates.base) <= float_bound {
-    @any_passes_in_floats(first_k, offsets)
-  } else {
-    @any_passes_in_words(first_k, offsets)
-  }
-}
-
-// Tests candidates from 5 to float_bound. A residue is kept as a whole number that's less than 0.8
-// q from zero, so 1 and -1 each have just one form.
-simd fn Power.any_passes_in_floats(self, first_k: u64, offsets: [i32]) -> Bool {
-  require offsets.size == width
-
-  first = F64(@candidates.at(first_k))
-  step = F64(@candidates.step())
-  base = F64(@candidates.base)
-  head = F64(@head)
-
-  var q = [0.0; width], inverse = [0.0; width], x = [0.0; width]
-  for i in 0..width { q[i] = F64(offsets[i]).mul_add(step, first) }
-  for i in 0..width { inverse[i] = 1.0 / q[i] }
-  for i in 0..width { x[i] = float_reduce(head, q[i], inverse[i]) }
-  for bit in reverse 0..@steps {
-    for i in 0..width { x[i] = float_product(x[i], x[i], q[i], inverse[i]) }
-    if (@candidates.exponent >> bit) & 1 == 1 {
-      for i in 0..width { x[i] = float_product(x[i], base, q[i], inverse[i]) }
+// Adds each candidate for which Candidates.passes holds, out of those at the first `count` offsets.
+// The offsets after them, which fill up the last batch, have to be within the range too.
+pub fn Power.test(
+  self,
+  progression: Progression,
+  offsets: [i32],
+  count: Size,
+  edit hits: List<u64>,
+) {
+  end = count.round_up(width)
+  var start = 0
+  while @find_batch(progression, offsets[start..end]) is some(at) {
+    for offset in offsets[start + at..min(start + at + width, count)] {
+      candidate = progression.at(offset)
+      if @candidates.passes(candidate) { hits.push(candidate) }
     }
-  }
 
-  target = if @candidates.is_plus { -1.0 } else { 1.0 }
-  var passed: u64 = 0
-  for i in 0..width {
-    passed |= if x[i] == target { 1 } else { 0 }
+    start += at + width
   }
-
-  passed != 0
 }
 
-// Takes the nearest multiple of q from x. While x / q is at most 2^50, the quotient is off by
-// little more than 3/4, and the fused multiply-add makes the subtraction exact.
-inline fn float_reduce(x: F64, q: F64, inverse: F64) -> F64 {
-  quotient = x.mul_add(inverse, rounder) - rounder
-  (-quotient).mul_add(q, x)
+// Returns where the first batch starts that has a hit. A candidate that shares a factor with the
+// base may look like one.
+fn Power.find_batch(self, progression: Progression, offsets: [i32]) -> Size? {
+  require offsets.size % width == 0
+
+  if @chain is some(chain) { return find_in_floats(chain, progression, offsets) }
+  for at in 0..offsets.size by width {
+    if any_passes_in_words(@candidates, progression, offsets[at..at + width]) { return at }
+  }
+
+  none
 }
 
-// The product doesn't fit in a float, but it's exactly `high` plus what rounding that lost.
-inline fn float_product(a: F64, b: F64, q: F64, inverse: F64) -> F64 {
-  high = a * b
-  float_reduce(high, q, inverse) + a.mul_add(b, -high)
+// A residue is a whole number that's at most q from zero. Each inverse has been rounded three
+// times, and each product once, so a quotient of up to chain.float_bound is off by less than 0.45
+// before it's rounded itself.
+simd fn find_in_floats(chain: Chain, progression: Progression, offsets: [i32]) -> Size? {
+  first = [F64(progression.first); 8]
+  stride = [F64(progression.stride); 8]
+  target = [chain.target; 8]
+
+  var at: Size = 0
+  while at + width <= offsets.size {
+    var q = [[0.0; 8]; height], inverse = [[0.0; 8]; height]
+    for row in 0..height {
+      var offset = [0.0; 8]
+      for lane in 0..8 { offset[lane] = F64(offsets[at + 8 * row + lane]) }
+      q[row] = plus_product(first, offset, stride)
+    }
+
+    // Dividing is slow, so two rows share one division.
+    for pair in 0..height / 2 {
+      var both = times(q[2 * pair], q[2 * pair + 1])
+      for lane in 0..8 { both[lane] = 1.0 / both[lane] }
+      inverse[2 * pair] = times(both, q[2 * pair + 1])
+      inverse[2 * pair + 1] = times(both, q[2 * pair])
+    }
+
+    var x = reduced_head(chain.head, q, inverse)
+    for factor in chain.factors {
+      for row in 0..height { x[row] = product(x[row], x[row], q[row], inverse[row]) }
+      if factor != 1.0 {
+        for row in 0..height { x[row] = product(x[row], [factor; 8], q[row], inverse[row]) }
+      }
+    }
+
+    // If x^2 - target is a multiple of q, then the two round to the same float. Few others do.
+    var misses = [true; 8]
+    for row in 0..height {
+      rounded = plus_product(minus([0.0; 8], target), x[row], x[row])
+      multiple = times(rounded_product(rounded, inverse[row]), q[row])
+      for lane in 0..8 { misses[lane] &= rounded[lane] != multiple[lane] }
+    }
+
+    var hits: u8 = 0
+    for lane in 0..8 {
+      hits |= if misses[lane] { 0 } else { u8(1) << lane }
+    }
+
+    if hits != 0 and any_square_is(target, x, q, inverse) { return at }
+    at += width
+  }
+
+  none
+}
+
+inline fn reduced_head(head: Head, q: [Row; height], inverse: [Row; height]) -> [Row; height] {
+  (high, low) = ([head.high; 8], [head.low; 8])
+  var x = [high; height]
+  if head.is_wide {
+    // This quotient is too large to have a fraction.
+    for row in 0..height {
+      x[row] = minus_product(high, times(high, inverse[row]), q[row])
+    }
+  } else {
+    for row in 0..height { x[row] = reduced(high, q[row], inverse[row]) }
+  }
+
+  if head.low != 0.0 {
+    for row in 0..height { x[row] = plus(x[row], low) }
+  }
+
+  if head.is_wide {
+    for row in 0..height { x[row] = reduced(x[row], q[row], inverse[row]) }
+  }
+
+  x
+}
+
+inline fn any_square_is(
+  target: Row,
+  x: [Row; height],
+  q: [Row; height],
+  inverse: [Row; height],
+) -> Bool {
+  var all = [1.0; 8]
+  for row in 0..height {
+    square = product(x[row], x[row], q[row], inverse[row])
+    difference = minus(square, reduced(target, q[row], inverse[row]))
+    all = times(all, reduced(difference, q[row], inverse[row]))
+  }
+
+  var hits: u8 = 0
+  for lane in 0..8 {
+    hits |= if all[lane] == 0.0 { u8(1) << lane } else { 0 }
+  }
+
+  hits != 0
+}
+
+// Takes a nearby multiple of q from x. The fused multiply-add makes the subtraction exact.
+inline fn reduced(x: Row, q: Row, inverse: Row) -> Row {
+  minus_product(x, rounded_product(x, inverse), q)
+}
+
+// The product doesn't fit in a float, but it's exactly `high` less what rounding that added.
+inline fn product(a: Row, b: Row, q: Row, inverse: Row) -> Row {
+  high = times(a, b)
+  minus(reduced(high, q, inverse), minus_product(high, a, b))
 }
 
 // Tests candidates of any size, with each residue kept in Montgomery form: times 2^64, modulo q.
-fn Power.any_passes_in_words(self, first_k: u64, offsets: [i32]) -> Bool {
+fn any_passes_in_words(candidates: Candidates, progression: Progression, offsets: [i32]) -> Bool {
   require offsets.size == width
 
   var q = [u64(0); width], inverse = [u64(0); width], base = [u64(0); width]
   for i in 0..width {
-    q[i] = @candidates.at(first_k + u64(offsets[i]))
+    q[i] = progression.at(offsets[i])
     inverse[i] = word_inverse(q[i])
-    reduced = if @candidates.base < q[i] { @candidates.base } else { @candidates.base % q[i] }
-    base[i] = reduced.div_wide(0, q[i]).1
+    small = if candidates.base < q[i] { candidates.base } else { candidates.base % q[i] }
+    base[i] = small.div_wide(0, q[i]).1
   }
 
   var x = copy base
-  for bit in reverse 0..@candidates.exponent.bit_width() - 1 {
+  for bit in reverse 0..candidates.exponent.bit_width() - 1 {
     for i in 0..width { x[i] = montgomery_product(x[i], x[i], q[i], inverse[i]) }
-    if (@candidates.exponent >> bit) & 1 == 1 {
+    if (candidates.exponent >> bit) & 1 == 1 {
       for i in 0..width { x[i] = montgomery_product(x[i], base[i], q[i], inverse[i]) }
     }
   }
 
   for i in 0..width {
-    target = if @candidates.is_plus { q[i] - 1 } else { 1 }
+    target = if candidates.is_plus { q[i] - 1 } else { 1 }
     if montgomery_product(x[i], 1, q[i], inverse[i]) == target { return true }
   }
 

@@ -1,4 +1,5 @@
 import big { Nat }
+import ./chain { float_bound }
 import ./cyclotomic { Piece }
 import ./number { Base }
 import ./primality
@@ -8,8 +9,21 @@ type Lane = Int where 0 <= it < width
 
 fn check_batch(candidates: Candidates, first_k: u64) {
   offsets = List.filled_by(width, i => i32(i))
-  expected = offsets.any(offset => candidates.passes(candidates.at(first_k + u64(offset))))
-  expect Power(candidates).any_passes(first_k, offsets) == expected
+  progression = Progression { first: candidates.at(first_k), stride: candidates.step() }
+  all = offsets.map(offset => progression.at(offset))
+  power = Power(candidates, all[0], all[width - 1])
+
+  var hits = List<u64>()
+  power.test(progression, offsets, width, edit hits)
+  expect hits == all.filter(candidate => candidates.passes(candidate))
+
+  // A batch isn't tested again for nothing, unless the base has a factor in common with it.
+  is_found = power.find_batch(progression, offsets) is not none
+  expect is_found != hits.is_empty() or all.any(q => q.gcd(candidates.base) > 1)
+}
+
+test "a candidate that divides a power of the base isn't a hit" {
+  check_batch(Candidates(Piece { base: 18, order: 1 }), 32)
 }
 
 test "a batch of small candidates gets the answer that testing each one gives" (
@@ -17,7 +31,7 @@ test "a batch of small candidates gets the answer that testing each one gives" (
   order: SmallOrder,
   skipped: u8,
 ) {
-  check_batch(Candidates(Piece { base, order }), 2 + u64(skipped))
+  check_batch(Candidates(Piece { base, order }), 32 + u64(skipped))
 }
 
 // A large candidate almost never passes by chance. So this takes a prime candidate, and makes a
@@ -37,4 +51,26 @@ test "a hit is noticed in any lane, on both sides of the float kernel's bound" (
   root = big.pow_mod(Nat.from_u64(seed), Nat.from_u64(prime / u64(order)), Nat.from_u64(prime))
   base = Base.of(root?.to_u64() else panic("it's below the prime")) else return
   check_batch(Candidates(Piece { base, order }), k - u64(lane))
+}
+
+// These are from published tables of factors, and the ranges around them give every kind of head.
+table Known | base: u64 | order: Int | prime: u64 {
+  cole      | 2         | 67         | 761_838_257_287
+  fermat_6  | 2         | 128        | 67_280_421_310_721
+  fermat_12 | 2         | 8192       | 190_274_191_361
+  fermat_13 | 2         | 16_384     | 2_710_954_639_361
+  ones_50   | 10        | 50         | 78_875_943_472_201
+  ones_100  | 10        | 100        | 14_103_673_319_201
+  ones_125  | 10        | 125        | 176_144_543_406_001
+}
+
+test "a published factor is a hit for every multiple of its order" {
+  (known, spread) = (each(Known.all), each(u64(1), 8, 1 << 20))
+  for times in 1..40 {
+    candidates = Candidates { base: known.base, exponent: known.order * times, is_plus: false }
+    power = Power(candidates, known.prime / spread, known.prime)
+    var hits = List<u64>()
+    power.test(Progression { first: known.prime, stride: 0 }, [0; width], 1, edit hits)
+    expect hits == [known.prime]
+  }
 }

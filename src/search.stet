@@ -1,16 +1,16 @@
 // Searches a piece's candidates for its divisors, on all cores.
 import parallel
-import ./batch { Power }
+import ./batch { Power, Progression }
 import ./candidates { Candidates }
 import ./sieve { Sieve, block_size }
 
 // A core takes this many candidates at a time.
 const chunk_size: u64 = 256 * block_size
 
-pub type Search { candidates: Candidates, sieve: Sieve, power: Power }
+pub type Search { candidates: Candidates, sieve: Sieve }
 
 pub fn Search.new(candidates: Candidates) -> Search {
-  Search { candidates, sieve: Sieve(candidates), power: Power(candidates) }
+  Search { candidates, sieve: Sieve(candidates) }
 }
 
 // Returns candidates with a k in start..end that pass the test, in rising order. Every prime that
@@ -32,6 +32,7 @@ pub fn Search.hits(self, start: u64, end: u64) -> List<u64> {
 }
 
 fn Search.sieved_hits(self, start: u64, end: u64) -> List<u64> {
+  power = Power(@candidates, @candidates.at(start), @candidates.at(end - 1))
   var hits = List<u64>(), offsets = [i32(0); block_size + batch.width]
   for index in start / block_size..end.ceil_div(block_size) {
     first_k = index * block_size
@@ -45,12 +46,8 @@ fn Search.sieved_hits(self, start: u64, end: u64) -> List<u64> {
 
     // The last batch is filled up with repeats.
     offsets[to..to + batch.width].fill(offsets[to - 1])
-    for at in from..to by batch.width {
-      if not @power.any_passes(first_k, offsets[at..at + batch.width]) { continue }
-      for offset in offsets[at..min(at + batch.width, to)] {
-        @test(first_k + u64(offset), edit hits)
-      }
-    }
+    progression = Progression { first: @candidates.at(first_k), stride: @candidates.step() }
+    power.test(progression, offsets[from..], to - from, edit hits)
   }
 
   hits
