@@ -21,6 +21,11 @@ pub fn Power.new(candidates: Candidates, least: u64, most: u64) -> Power {
   Power { candidates, chain: Chain.of(candidates, least, most) }
 }
 
+// About how many vector operations it takes to test eight candidates.
+pub fn Power.cost(self) -> Int {
+  if @chain is some(chain) { chain.cost + 10 } else { 40 * @candidates.exponent.bit_width() }
+}
+
 // Adds each candidate for which Candidates.passes holds, out of those at the first `count` offsets.
 // The offsets after them, which fill up the last batch, have to be within the range too.
 pub fn Power.test(

@@ -30,10 +30,10 @@ pub fn Candidates.end(self, limit: u64) -> u64 {
   limit.ceil_div(@step())
 }
 
-// For a prime factor p, base^((p - 1)/2) is (base^exponent)^k, so it's known whether the base is a
-// square modulo p. For base 2 and an odd order, this is the rule that p is 1 or 7 modulo 8.
-pub fn Candidates.fits_square_rule(self, k: u64) -> Bool {
-  word.jacobi(@base, @at(k)) == if @is_plus and k % 2 == 1 { -1 } else { 1 }
+// For a prime factor p, base^((p - 1)/2) is (base^exponent)^k, so its Jacobi symbol (base/p) is
+// known. For base 2 and an odd order, this is the rule that p is 1 or 7 modulo 8.
+pub fn Candidates.symbol(self, candidate: u64) -> Int {
+  if @is_plus and candidate / @step() % 2 == 1 { -1 } else { 1 }
 }
 
 // Tests one candidate, without touching the long number.

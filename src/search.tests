@@ -12,8 +12,8 @@ fn check_against_plain_search(piece: Piece, start: u64, end: u64) {
     if candidates.passes(candidates.at(k)) { plain.push(candidates.at(k)) }
   }
 
-  hits = Search(candidates).hits(start, end)
-  expect hits == plain.filter(hit => is_prime(hit) or hits.has(hit))
+  found = hits(candidates, start, end)
+  expect found == plain.filter(hit => is_prime(hit) or found.has(hit))
 }
 
 type SmallBase = u64 where 2 <= it <= 40
@@ -41,17 +41,23 @@ table Known | base: u64 | order: Int | prime: u64 {
 test "a known factor is found just when the range includes it" {
   known = each(Known.all)
   candidates = Candidates(Piece { base: known.base, order: known.order })
-  search = Search(candidates)
   k = known.prime / candidates.step()
-  expect search.hits(k - 9000, k + 9000) == [known.prime]
-  expect search.hits(k, k + 1) == [known.prime]
-  expect search.hits(k - 100, k) == [] and search.hits(k + 1, k + 100) == []
+  expect hits(candidates, k - 9000, k + 9000) == [known.prime]
+  expect hits(candidates, k, k + 1) == [known.prime]
+  expect hits(candidates, k - 100, k) == [] and hits(candidates, k + 1, k + 100) == []
 }
 
-test "a factor is found once, on either side of the border between two chunks" {
+test "a factor is found once, on either side of the border between two blocks" {
   candidates = Candidates(Piece { base: 2, order: 67 })
   k = 761_838_257_287 / candidates.step()
-  expect Search(candidates).hits(k - chunk_size + each(u64(0), 1), k + 5) == [761_838_257_287]
+  expect hits(candidates, k - 4 * block_size + each(u64(0), 1), k + 5) == [761_838_257_287]
+}
+
+test "a factor is found once in a range with many progressions and chunks" {
+  set_time_limit(120s)
+  candidates = Candidates(Piece { base: 2, order: 67 })
+  k = 193_707_721 / candidates.step()
+  expect hits(candidates, k - each(u64(0), chunk_size), k + chunk_size + 9) == [193_707_721]
 }
 
 test "the last candidates below 2^64 can be tried" {

@@ -1,93 +1,126 @@
-// Rules out about nine candidates in ten before they're tested, with one bit for each candidate.
+// Rules out the candidates in a progression that have a small factor, with one bit for each.
 //
-// Every reason to rule one out repeats as k rises, so each is kept as a pattern of bits, and a
-// block of the sieve is the AND of the patterns. A test is so quick that clearing single bits, as a
-// sieve would for larger primes, costs more than it saves.
-import ./candidates { Candidates }
+// A prime's multiples repeat, so they're kept as a pattern of bits, and a block of the sieve is the
+// AND of the patterns. A test is so quick that clearing single bits, as a sieve would for larger
+// primes, costs more than it saves.
+import ./rows { Row, minus_product, plus, plus_product, rounded_product, times }
 import ./word
 
-// The sieve rules out the multiples of the primes below this, and so those primes themselves too.
-pub const prime_bound = 256
+// The sieve rules out the multiples of primes below this, and so those primes themselves too.
+pub const prime_bound = 1024
 
-// The pattern of squares grows with the base, so larger bases go without it.
-const largest_base_for_squares = 1024
+pub const block_bytes = 512
+pub const block_size = 8 * block_bytes
 
-pub const block_words = 128
-pub const block_size = 64 * block_words
-
-// Bit i of word w of block n stands for the candidate with k = n * block_size + 64 * w + i.
-pub type Block = [u64; block_words]
+// Bit i of byte b stands for the candidate at offset 8 * b + i.
+pub type Block = [u8; block_bytes]
 
 const odd_primes =
   List.filled_by(prime_bound, n => n).filter(n => n > 2 and word.prime_factors(n) == [n])
 
-// Bits that repeat every `period` also repeat every `period` words. There's a block's worth beyond
-// that, so that a block can start at any word of the period.
-type Pattern { period: Int, words: List<u64> } where period > 0, words.size == period + block_words
-
-fn Pattern.new(period: Int, is_ruled_out: fn(u64) -> Bool) -> Pattern {
-  var words = List.filled(period + block_words, u64.max_value())
-  for first in 0..period {
-    if not is_ruled_out(u64(first)) { continue }
-    for k in first..64 * words.size by period { words[k / 64] &= ~(u64(1) << (k % 64)) }
+// Bits that repeat every p also repeat every p bytes, and a block can start at any of those bytes.
+// So one pattern serves every progression. Its middle byte, p / 2, starts with a multiple of p.
+const patterns = odd_primes.flat_map(prime => {
+  var bytes = List.filled(prime + block_bytes, u8(255))
+  for bit in 8 * (prime / 2) % prime..8 * bytes.size by prime {
+    bytes[bit / 8] &= ~(u8(1) << (bit % 8))
   }
 
-  Pattern { period, words }
-}
+  bytes
+})
 
-pub type Sieve { patterns: List<Pattern> }
+// Eight primes. A block that starts at q starts q / (8 * stride) bytes from the middle of a
+// pattern, modulo its prime. `low` and `high` are what to multiply each half of q by for that.
+data Group { prime: Row, inverse: Row, low: Row, high: Row, middle: Row }
 
-pub fn Sieve.new(candidates: Candidates) -> Sieve {
-  var patterns = List<Pattern>()
+pub type Sieve { groups: List<Group> }
+
+// Sieves by the primes up to about `depth`, apart from those that divide the stride.
+pub fn Sieve.new(stride: u64, depth: Int) -> Sieve {
+  var groups = List<Group>(), lane = 0, start = 0
+  var group = Group {
+    prime: [0.0; 8],
+    inverse: [0.0; 8],
+    low: [0.0; 8],
+    high: [0.0; 8],
+    middle: [0.0; 8],
+  }
+
   for prime in odd_primes {
-    if candidates.step() % u64(prime) == 0 { continue }  // No candidate is a multiple of this one.
-    patterns.push(Pattern(prime, k => candidates.at(k) % u64(prime) == 0))
-  }
-
-  // The Jacobi symbol depends on the candidate modulo 4 * base, and the step is even.
-  if candidates.base <= largest_base_for_squares {
-    patterns.push(Pattern(2 * Int(candidates.base), k => not candidates.fits_square_rule(k)))
-  }
-
-  Sieve { patterns }
-}
-
-// Returns block number `index`, with a bit set for each candidate that's still worth testing.
-pub simd fn Sieve.block(self, index: u64) -> Block {
-  var block = [u64.max_value(); block_words]
-  for pattern in @patterns {
-    offset = Int(index * block_words % u64(pattern.period))
-    words = pattern.words[offset..offset + block_words]
-    for i in 0..block_words { block[i] &= words[i] }
-  }
-
-  block
-}
-
-// A word seldom has more bits set than this. Writing that many whether or not they're set avoids a
-// branch that the processor can't predict.
-const burst = 12
-
-// Writes the positions of the block's set bits, in rising order, and returns how many there are.
-// The items after those are left with junk in them.
-pub simd fn list_bits(block: Block, edit positions: [i32]) -> Size {
-  require positions.size >= block_size + burst
-
-  var count = 0
-  for at, all_bits in block {
-    var bits = all_bits, to = count
-    loop {
-      edit out = positions[to..to + burst]
-      for i in 0..burst {
-        out[i] = i32(64 * at + bits.trailing_zeros())
-        bits &= bits -% 1
-      }
-
-      if bits == 0 { break }
-      to += burst
+    if prime > depth and lane == 0 { break }
+    if word.inverse_mod(8 * (stride % u64(prime)), u64(prime)) is some(low) {
+      (group.prime[lane], group.inverse[lane]) = (F64(prime), 1.0 / F64(prime))
+      (group.low[lane], group.high[lane]) = (F64(low), F64((low << 32) % u64(prime)))
+      group.middle[lane] = F64(start + prime / 2)
+      lane = (lane + 1) % 8
+      if lane == 0 { groups.push(group) }
     }
 
-    count += all_bits.count_ones()
+    start += prime + block_bytes
+  }
+
+  Sieve { groups }
+}
+
+// Sets a bit for each candidate from `first` on that has none of the primes as a factor.
+pub simd fn Sieve.fill(self, first: u64, edit block: Block) {
+  (low, high) = ([F64(first & 0xffff_ffff); 8], [F64(first >> 32); 8])
+  var starts = [u32(0); prime_bound / 4]
+  for at, group in @groups {
+    bytes = plus_product(times(low, group.low), high, group.high)
+    moved = minus_product(bytes, rounded_product(bytes, group.inverse), group.prime)
+
+    // Adding 2^52 leaves a whole number in a float's lowest bits.
+    floats = plus(plus(moved, group.middle), [F64(1 << 52); 8])
+    var words = [u64(0); 8], row = [u32(0); 8]
+    for lane in 0..8 { words[lane] = floats[lane].bits() }
+    for lane in 0..8 { row[lane] = u32.wrap(words[lane]) }
+    starts[8 * at..8 * at + 8].copy_from(row)
+  }
+
+  var kept = [[u8(255); 64]; block_bytes / 64]
+  for byte in starts[..8 * @groups.size] {
+    start = Int(byte)
+    pattern = patterns[start..start + block_bytes]
+    for row in 0..block_bytes / 64 {
+      for lane in 0..64 { kept[row][lane] &= pattern[64 * row + lane] }
+    }
+  }
+
+  for row in 0..block_bytes / 64 {
+    for lane in 0..64 { block[64 * row + lane] = kept[row][lane] }
+  }
+}
+
+// The positions of each byte's set bits, and then zeros.
+const set_bits: List<[i32; 8]> = List.filled_by(256, byte => {
+  var positions = [i32(0); 8], count = 0
+  for bit in 0..8 {
+    if (byte >> bit) & 1 == 0 { continue }
+    positions[count] = i32(bit)
+    count += 1
+  }
+
+  positions
+})
+
+// Writes the positions of the set bits, in rising order, and returns how many there are. The items
+// after those are left with junk in them.
+pub simd fn list_bits(bytes: [u8], edit positions: [i32]) -> Size {
+  require bytes.size <= block_bytes, positions.size >= block_size
+  claim result <= 8 * bytes.size
+
+  table = set_bits[..256]
+  var count = 0, first = [i32(0); 8]
+  for at, byte in bytes {
+    invariant 0 <= count <= 8 * at
+
+    // These are below block_size, so they don't wrap.
+    var row = [i32(0); 8]
+    for lane in 0..8 { row[lane] = table[byte][lane] +% first[lane] }
+    for lane in 0..8 { positions[count + lane] = row[lane] }
+    for lane in 0..8 { first[lane] = first[lane] +% 8 }
+    count += byte.count_ones()
   }
 
   count

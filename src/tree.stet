@@ -7,7 +7,7 @@ import ./factors { Factors, product }
 import ./known
 import ./number { Number }
 import ./primality { Label, Multiple }
-import ./search { Search }
+import ./search
 
 pub data Tree { number: Number, limit: u64, branches: List<Branch> }
 
@@ -16,9 +16,9 @@ pub data Branch { piece: Piece, factors: Factors, labels: List<Label> }
   where labels.size == factors.parts.size
 
 // The search goes in rounds, so that it can stop once a piece has only primes left. Each round has
-// as many candidates as all those before it, within these bounds.
-const smallest_round: u64 = 1 << 16
-const largest_round: u64 = 1 << 32
+// seven times as many candidates as all those before it, within these bounds.
+const smallest_round: u64 = 1 << 14
+const largest_round: u64 = 1 << 33
 
 // Uses the known factors, and finds every prime factor up to `limit`.
 pub fn factor(number: Number, known_factors: [Nat], limit: u64) -> Tree {
@@ -91,14 +91,16 @@ fn factor_piece(piece: Piece, value: Nat, known_factors: [Nat], limit: u64) -> B
 fn divide_out_candidates(edit factors: Factors, candidates: Candidates, limit: u64) {
   claim factors.whole == old factors.whole
 
-  search = Search(candidates)
   end = candidates.end(limit)
   var start: u64 = 1
   while start < end {
-    size = min(start.clamp(smallest_round, largest_round), end - start)
+    size = min((7 * min(start, largest_round)).clamp(smallest_round, largest_round), end - start)
     if is_worth_labeling(factors, size) and has_only_primes(factors) { return }
 
-    for hit in search.hits(start, start + size) { factors.divide_out(Nat.from_u64(hit)) }
+    for hit in search.hits(candidates, start, start + size) {
+      factors.divide_out(Nat.from_u64(hit))
+    }
+
     start += size
   }
 }

@@ -62,6 +62,21 @@ pub fn jacobi(a: u64, n: u64) -> Int {
   if bottom == 1 { sign } else { 0 }
 }
 
+// Returns 1 / a modulo a small number, or none if they share a factor.
+pub fn inverse_mod(a: u64, modulus: u64) -> u64? {
+  require 0 < modulus < 1 << 32
+
+  // Each remainder of Euclid's algorithm is its multiplier times a.
+  var remainder = Int(modulus), next = Int(a % modulus), multiplier = 0, next_multiplier = 1
+  while next != 0 {
+    quotient = remainder / next
+    (remainder, next) = (next, remainder - quotient * next)
+    (multiplier, next_multiplier) = (next_multiplier, multiplier - quotient * next_multiplier)
+  }
+
+  if remainder == 1 { u64(multiplier.floor_mod(Int(modulus))) } else { none }
+}
+
 pub fn mul_mod(a: u64, b: u64, modulus: u64) -> u64 {
   require a < modulus
   claim result == a * b % modulus

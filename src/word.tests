@@ -33,3 +33,10 @@ test "pow_mod agrees with the library's" (base: u64, exponent: u32, modulus: u64
   expected = big.pow_mod(Nat.from_u64(base), Nat.from_u64(exponent), Nat.from_u64(modulus))
   expect expected == Nat.from_u64(pow_mod(base, exponent, modulus))
 }
+
+test "an inverse is found just if there is one" (a: u64, modulus: u32) {
+  if modulus == 0 { return }
+  inverse = inverse_mod(a, modulus)
+  expect (inverse is none) == (a.gcd(modulus) > 1)
+  if inverse is some(found) { expect mul_mod(found, a, modulus) == 1 % modulus }
+}

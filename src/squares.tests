@@ -1,0 +1,39 @@
+import ./sieve { block_size }
+
+type SmallBase = u64 where 2 <= it <= 5000
+type SmallStride = u64 where 1 <= it <= 10_000
+
+fn check_block(base: u64, stride: u64, first: u64, wanted: Int) {
+  squares = Squares.of(base, stride, u64.max_value()) else panic("the base is small")
+  selection = squares.select(first, wanted)
+  var block = [if selection is :nothing { u8(0) } else { 255 }; block_bytes]
+  if selection is not :nothing { squares.apply(selection, first, edit block) }
+
+  for bit in 0..block_size by 13 {
+    symbol = word.jacobi(base, first + u64(bit) * stride)
+    expect symbol == 0 or ((block[bit / 8] >> (bit % 8)) & 1 == 1) == (symbol == wanted)
+  }
+}
+
+test "a candidate is kept just if its Jacobi symbol is the one that's wanted" (
+  base: SmallBase,
+  stride: SmallStride,
+  first: u64,
+) {
+  check_block(base, 8 * stride, (first / 2) | 1, each(1, -1))
+}
+
+test "so it is for bases with repeated primes, and for a large one" {
+  check_block(
+    each(2, 10, 1023, 1024, 1025, 9 * 27 * 49, 100_003),
+    8 * 5,
+    each(u64(12_347), 12_349),
+    1,
+  )
+}
+
+test "a pattern is only made if it's short enough, and pays for itself" {
+  expect Squares.of(1_000_003, 8, 1_000_000) is none
+  expect Squares.of(longest_period + 1, 8, u64.max_value()) is none
+  expect Squares.of(10 << 50, 40, 1) is not none
+}
