@@ -1,4 +1,4 @@
-// Searches a piece's candidates for its divisors, on all cores.
+// Searches the pieces' candidates for their divisors, on all cores.
 //
 // The candidates are dealt out into progressions, whose stride is a multiple of the smallest
 // primes. Most progressions can then be skipped whole, since they have one of those as a factor, or
@@ -6,6 +6,7 @@
 import parallel
 import ./batch { Power, Progression }
 import ./candidates { Candidates }
+import ./family { Family }
 import ./sieve { Sieve, block_bytes, block_size }
 import ./squares { Selection, Squares }
 
@@ -20,78 +21,116 @@ const chunk_size: u64 = 1 << 19
 // A prime saves more than it costs if it's below this many times the cost of a test.
 const depth_per_cost = 16
 
-// Returns candidates with a k in start..end that pass the test, in rising order. Every prime that
-// passes is among them, but a composite may not be.
-pub fn hits(candidates: Candidates, start: u64, end: u64) -> List<u64> {
-  require 1 <= start <= end
+// Returns numbers in least..=most, in rising order. Among them is every prime candidate of a piece
+// that passes its test. The pieces are of one number.
+pub fn hits(pieces: [Candidates], least: u64, most: u64) -> List<u64> {
+  require 2 <= least <= most
 
   // The sieve would rule out its own primes, so the smallest candidates go around it.
-  sieved = candidates.end(sieve.prime_bound).clamp(start, end)
   var found = List<u64>()
-  for k in start..sieved {
-    if candidates.passes(candidates.at(k)) { found.push(candidates.at(k)) }
+  for piece in pieces {
+    for k in piece.end(least - 1)..piece.end(min(most, sieve.prime_bound)) {
+      if piece.passes(piece.at(k)) { found.push(piece.at(k)) }
+    }
   }
 
-  if sieved < end { found.append(Search(candidates, sieved, end).hits()) }
+  sieved = max(least, sieve.prime_bound)
+  if sieved <= most {
+    families = family.gather(pieces, (most - sieved) / shortest_progression)
+    found.append(parallel.map(families, members => family_hits(members, sieved, most)).flatten())
+  }
+
+  found.sort()
+  found.dedup()
   found
 }
 
+fn family_hits(members: Family, least: u64, most: u64) -> List<u64> {
+  (start, end) = (members.host().end(least - 1), members.host().end(most))
+  if start == end { [] } else { Search(members, start, end).hits() }
+}
+
+// The search of a family's candidates. They're those of its host with a k in start..end.
 type Search {
-  candidates: Candidates,
+  family: Family,
   start: u64,
   end: u64,
   stride: u64,
-  primes: List<u64>,  // These divide the stride, but not the candidates' step.
+  primes: List<u64>,  // These divide the stride, but not the host's step.
   sieve: Sieve,
   squares: Squares?,
-  power: Power,
+  powers: Map<Candidates, Power>,
 }
 
-fn Search.new(candidates: Candidates, start: u64, end: u64) -> Search {
-  step = candidates.step()
-  var stride = if step % 4 == 0 { 2 * step } else { 4 * step }, primes = List<u64>()
+fn Search.new(take family: Family, start: u64, end: u64) -> Search {
+  host = family.host()
+  var stride = family.period
   for prime in stride_primes {
-    if step % prime == 0 { continue }
-    if (end - start) / (stride / step * prime) < shortest_progression { break }
+    if stride % prime == 0 { continue }
+    if (end - start) / (stride / host.step() * prime) < shortest_progression { break }
     stride *= prime
-    primes.push(prime)
   }
 
-  power = Power(candidates, candidates.at(start), candidates.at(end - 1))
+  var powers = Map<Candidates, Power>()
+  for test in family.tests() { powers[test] = Power(test, host.at(start), host.at(end - 1)) }
+  cost = (powers.get(host) else Power(host, host.at(start), host.at(end - 1))).cost()
+
   Search {
-    candidates,
+    family,
     start,
     end,
     stride,
-    primes,
-    sieve: Sieve(stride, depth_per_cost * power.cost()),
-    squares: Squares.of(candidates.base, stride, end - start),
-    power,
+    primes: stride_primes.filter(prime => stride % prime == 0 and host.step() % prime != 0),
+    sieve: Sieve(stride, depth_per_cost * cost),
+    squares: Squares.of(host.base, stride, end - start),
+    powers,
   }
 }
 
 fn Search.hits(self) -> List<u64> {
-  progressions = min(@stride / @candidates.step(), @end - @start)
-  chunks = min((@end - @start).ceil_div(chunk_size), progressions)
-  found = parallel.filled_by(Int(chunks), chunk => {
+  host = @family.host()
+  progressions = min(@stride / host.step(), @end - @start)
+  chunks = Int(min((@end - @start).ceil_div(chunk_size), progressions))
+  found = parallel.filled_by(chunks, chunk => {
     var hits = List<u64>(), offsets = [i32(0); block_size + batch.width]
-    for index in u64(chunk)..progressions by Int(chunks) {
-      @search_progression(@candidates.at(@start + index), edit offsets, edit hits)
+    for index in u64(chunk)..progressions by chunks {
+      first = host.at(@start + index)
+      if @primes.any(prime => first % prime == 0) { continue }
+      (test, selection) = @choose(first) else continue
+      power = @powers.get(test) else panic("the family listed all its tests")
+      @search_progression(first, power, selection, edit offsets, edit hits)
     }
 
     hits
   })
 
-  found.flatten().sorted()
+  found.flatten()
 }
 
-fn Search.search_progression(self, first: u64, edit offsets: [i32], edit hits: List<u64>) {
-  if @primes.any(prime => first % prime == 0) { return }
-  selection: Selection = @squares?.select(first, @candidates.symbol(first)) else :everything
-  if selection is :nothing { return }
+// Returns the test for the progression that starts at `first`, and which candidates to give it.
+fn Search.choose(self, first: u64) -> (Candidates, Selection)? {
+  squares = @squares else return (try @family.test_for(first, none), :everything)
+  if squares.steady_symbol(first) is some(symbol) {
+    return (try @family.test_for(first, symbol), :everything)
+  }
 
+  match (@family.test_for(first, 1), @family.test_for(first, -1)) {
+    (some(test), none) => (test, squares.select(first, 1))
+    (none, some(test)) => (test, squares.select(first, -1))
+    else => (try @family.test_for(first, none), :everything)
+  }
+}
+
+fn Search.search_progression(
+  self,
+  first: u64,
+  power: Power,
+  selection: Selection,
+  edit offsets: [i32],
+  edit hits: List<u64>,
+) {
   var block = [u8(0); block_bytes]
-  length = (@candidates.at(@end - 1) - first) / @stride + 1
+  length = (@family.host().at(@end - 1) - first) / @stride + 1
   for skipped in u64(0)..length by block_size {
     progression = Progression { first: first + skipped * @stride, stride: @stride }
     @sieve.fill(progression.first, edit block)
@@ -104,6 +143,6 @@ fn Search.search_progression(self, first: u64, edit offsets: [i32], edit hits: L
 
     // The last batch is filled up with repeats.
     offsets[count..count + batch.width].fill(offsets[count - 1])
-    @power.test(progression, offsets, count, edit hits)
+    power.test(progression, offsets, count, edit hits)
   }
 }

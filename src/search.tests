@@ -4,6 +4,14 @@ import ./primality
 
 fn is_prime(n: u64) -> Bool { primality.label(Nat.from_u64(n)) is :proved_prime }
 
+fn hits_of(candidates: Candidates, start: u64, end: u64) -> List<u64> {
+  if start == end {
+    []
+  } else {
+    hits([candidates], candidates.at(start), candidates.at(end - 1))
+  }
+}
+
 // The plain search tests every candidate, one at a time.
 fn check_against_plain_search(piece: Piece, start: u64, end: u64) {
   candidates = Candidates(piece)
@@ -12,7 +20,7 @@ fn check_against_plain_search(piece: Piece, start: u64, end: u64) {
     if candidates.passes(candidates.at(k)) { plain.push(candidates.at(k)) }
   }
 
-  found = hits(candidates, start, end)
+  found = hits_of(candidates, start, end)
   expect found == plain.filter(hit => is_prime(hit) or found.has(hit))
 }
 
@@ -42,26 +50,48 @@ test "a known factor is found just when the range includes it" {
   known = each(Known.all)
   candidates = Candidates(Piece { base: known.base, order: known.order })
   k = known.prime / candidates.step()
-  expect hits(candidates, k - 9000, k + 9000) == [known.prime]
-  expect hits(candidates, k, k + 1) == [known.prime]
-  expect hits(candidates, k - 100, k) == [] and hits(candidates, k + 1, k + 100) == []
+  expect hits_of(candidates, k - 9000, k + 9000) == [known.prime]
+  expect hits_of(candidates, k, k + 1) == [known.prime]
+  expect hits_of(candidates, k - 100, k) == [] and hits_of(candidates, k + 1, k + 100) == []
 }
 
 test "a factor is found once, on either side of the border between two blocks" {
   candidates = Candidates(Piece { base: 2, order: 67 })
   k = 761_838_257_287 / candidates.step()
-  expect hits(candidates, k - 4 * block_size + each(u64(0), 1), k + 5) == [761_838_257_287]
+  expect hits_of(candidates, k - 4 * block_size + each(u64(0), 1), k + 5) == [761_838_257_287]
 }
 
 test "a factor is found once in a range with many progressions and chunks" {
   set_time_limit(120s)
   candidates = Candidates(Piece { base: 2, order: 67 })
   k = 193_707_721 / candidates.step()
-  expect hits(candidates, k - each(u64(0), chunk_size), k + chunk_size + 9) == [193_707_721]
+  expect hits_of(candidates, k - each(u64(0), chunk_size), k + chunk_size + 9) == [193_707_721]
 }
 
 test "the last candidates below 2^64 can be tried" {
   piece = Piece { base: 3, order: each(1, 2, 7) }
   end = Candidates(piece).end(u64.max_value())
   check_against_plain_search(piece, end - 500, end)
+}
+
+type Part = Int where 1 <= it <= 6
+
+test "a family's search finds the primes of each of its members" (
+  base: SmallBase,
+  order: SmallOrder,
+  first: Part,
+  second: Part,
+) {
+  pieces = [order, order * first, order * second].map(n => Candidates(Piece { base, order: n }))
+  most = 2000 * pieces[0].step()
+  families = family.gather(pieces, u64.max_value())
+  expect families.size == 1
+
+  found = family_hits(families[0], sieve.prime_bound, most)
+  for piece in pieces {
+    for k in piece.end(sieve.prime_bound)..piece.end(most) {
+      candidate = piece.at(k)
+      if piece.passes(candidate) and is_prime(candidate) { expect found.has(candidate) }
+    }
+  }
 }

@@ -63,24 +63,23 @@ fn pattern_of(period: Int) -> List<u8> {
   bytes
 }
 
-// Which of a progression's candidates have the symbol that's wanted.
-pub type Selection = nothing | everything | set_bits | clear_bits
+// Returns the symbol of all the candidates in the progression from `first`, if there's no pattern.
+pub fn Squares.steady_symbol(self, first: u64) -> Int? {
+  if @period == 1 { word.jacobi(@steady_part, first) } else { none }
+}
 
+// Which of a progression's candidates to test, by their bits in the pattern.
+pub type Selection = everything | set_bits | clear_bits
+
+// Selects the candidates that have the symbol that's wanted.
 pub fn Squares.select(self, first: u64, wanted: Int) -> Selection {
   // By quadratic reciprocity, (period/q) is (q/period), unless both are 3 modulo 4.
   sign = if @period % 4 == 3 and first % 4 == 3 { -@stride_symbol } else { @stride_symbol }
-  agrees = sign * word.jacobi(@steady_part, first) == wanted
-  if @period == 1 {
-    return if agrees { :everything } else { :nothing }
-  }
-
-  if agrees { :set_bits } else { :clear_bits }
+  if sign * word.jacobi(@steady_part, first) == wanted { :set_bits } else { :clear_bits }
 }
 
 // Clears the bits of the candidates from `first` on that aren't selected.
 pub simd fn Squares.apply(self, selection: Selection, first: u64, edit block: Block) {
-  require selection is not :nothing
-
   if selection is :everything { return }
   start = Int(first % @period * @inverse_stride % @period)
   bytes = @pattern[start / 8..start / 8 + block_bytes + 1]

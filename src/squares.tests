@@ -5,9 +5,11 @@ type SmallStride = u64 where 1 <= it <= 10_000
 
 fn check_block(base: u64, stride: u64, first: u64, wanted: Int) {
   squares = Squares.of(base, stride, u64.max_value()) else panic("the base is small")
-  selection = squares.select(first, wanted)
-  var block = [if selection is :nothing { u8(0) } else { 255 }; block_bytes]
-  if selection is not :nothing { squares.apply(selection, first, edit block) }
+  var block = [u8(255); block_bytes]
+  match squares.steady_symbol(first) {
+    some(symbol) => if symbol != wanted { block.fill(0) }
+    none => squares.apply(squares.select(first, wanted), first, edit block)
+  }
 
   for bit in 0..block_size by 13 {
     symbol = word.jacobi(base, first + u64(bit) * stride)

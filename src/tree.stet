@@ -6,19 +6,14 @@ import ./cyclotomic { Piece }
 import ./factors { Factors, product }
 import ./known
 import ./number { Number }
-import ./primality { Label, Multiple }
-import ./search
+import ./primality { Label }
+import ./rounds
 
 pub data Tree { number: Number, limit: u64, branches: List<Branch> }
 
 // A piece, its factors, and a label for each of those.
 pub data Branch { piece: Piece, factors: Factors, labels: List<Label> }
   where labels.size == factors.parts.size
-
-// The search goes in rounds, so that it can stop once a piece has only primes left. Each round has
-// seven times as many candidates as all those before it, within these bounds.
-const smallest_round: u64 = 1 << 14
-const largest_round: u64 = 1 << 33
 
 // Uses the known factors, and finds every prime factor up to `limit`.
 pub fn factor(number: Number, known_factors: [Nat], limit: u64) -> Tree {
@@ -37,10 +32,15 @@ pub fn factor(number: Number, known_factors: [Nat], limit: u64) -> Tree {
   values = parallel.map(pieces, piece => piece.value())
   if multiply(values).compare(whole) != 0 { panic("algebra guarantees the product of the pieces") }
 
-  branches = parallel.filled_by(
-    pieces.size,
-    at => factor_piece(pieces[at], values[at], known_factors, limit),
-  )
+  var factors =
+    parallel.filled_by(pieces.size, at => first_factors(pieces[at], values[at], known_factors))
+  labels = rounds.search_and_label(pieces.map(piece => Candidates(piece)), edit factors, limit)
+  branches = List.filled_by(pieces.size, at => Branch {
+    piece: pieces[at],
+    factors: factors[at],
+    labels: labels[at],
+  })
+
   proof leaves_multiply_to_pieces(branches, values)
   Tree { number, limit, branches }
 }
@@ -69,48 +69,15 @@ fn multiply(numbers: [Nat]) -> Nat {
   total
 }
 
-fn factor_piece(piece: Piece, value: Nat, known_factors: [Nat], limit: u64) -> Branch {
-  claim product(result.factors.parts) == value.value()
+// Returns the factors that take no search.
+fn first_factors(piece: Piece, value: Nat, known_factors: [Nat]) -> Factors {
+  claim result.whole == value
 
-  candidates = Candidates(piece)
   var factors = Factors(value)
-  for prime in candidates.exceptional_primes() { factors.divide_out(Nat.from_u64(u64(prime))) }
+  for prime in Candidates(piece).exceptional_primes() {
+    factors.divide_out(Nat.from_u64(u64(prime)))
+  }
+
   known.apply(known_factors, edit factors)
-  divide_out_candidates(edit factors, candidates, limit)
-
-  multiple = Multiple {
-    base: piece.base,
-    exponent: candidates.exponent,
-    is_plus: candidates.is_plus,
-  }
-
-  labels = factors.parts.map(part => primality.label(part, multiple))
-  Branch { piece, factors, labels }
-}
-
-fn divide_out_candidates(edit factors: Factors, candidates: Candidates, limit: u64) {
-  claim factors.whole == old factors.whole
-
-  end = candidates.end(limit)
-  var start: u64 = 1
-  while start < end {
-    size = min((7 * min(start, largest_round)).clamp(smallest_round, largest_round), end - start)
-    if is_worth_labeling(factors, size) and has_only_primes(factors) { return }
-
-    for hit in search.hits(candidates, start, start + size) {
-      factors.divide_out(Nat.from_u64(hit))
-    }
-
-    start += size
-  }
-}
-
-// Labeling a long number can take far longer than the round that it might save. It costs
-// about as much as trying 100 candidates for the cube of the number's size in words.
-fn is_worth_labeling(factors: Factors, round_size: u64) -> Bool {
-  factors.parts.all(part => 100.0 * F64(part.limbs.size).powi(3) <= F64(round_size))
-}
-
-fn has_only_primes(factors: Factors) -> Bool {
-  factors.parts.all(part => primality.label(part) is not :composite)
+  factors
 }
