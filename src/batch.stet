@@ -165,7 +165,8 @@ inline fn reduced(x: Row, q: Row, inverse: Row) -> Row {
 // The product doesn't fit in a float, but it's exactly `high` less what rounding that added.
 inline fn product(a: Row, b: Row, q: Row, inverse: Row) -> Row {
   high = times(a, b)
-  minus(reduced(high, q, inverse), minus_product(high, a, b))
+  added = minus_product(high, a, b)
+  minus(reduced(high, q, inverse), added)
 }
 
 // Tests candidates of any size, with each residue kept in Montgomery form: times 2^64, modulo q.

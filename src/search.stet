@@ -13,7 +13,10 @@ import ./squares { Selection, Squares }
 const stride_primes: [u64] = [3, 5, 7, 11, 13, 17, 19, 23]
 
 // A progression has to be this long to pay for starting it, and for its last block.
-const shortest_progression: u64 = 2 * block_size
+const shortest_progression: u64 = 4 * block_size
+
+// The sieve fills this many blocks in one go.
+const blocks_at_once = 8
 
 // A core takes about this many candidates at a time.
 const chunk_size: u64 = 1 << 19
@@ -75,14 +78,18 @@ fn Search.new(take family: Family, start: u64, end: u64) -> Search {
   for test in family.tests() { powers[test] = Power(test, host.at(start), host.at(end - 1)) }
   cost = (powers.get(host) else Power(host, host.at(start), host.at(end - 1))).cost()
 
+  // A pattern of squares leaves only half as many candidates for a prime to rule out.
+  squares = Squares.of(host.base, stride, end - start)
+  depth = depth_per_cost * cost / if squares?.has_pattern() == true { 2 } else { 1 }
+
   Search {
     family,
     start,
     end,
     stride,
     primes: stride_primes.filter(prime => stride % prime == 0 and host.step() % prime != 0),
-    sieve: Sieve(stride, depth_per_cost * cost),
-    squares: Squares.of(host.base, stride, end - start),
+    sieve: Sieve(stride, depth),
+    squares,
     powers,
   }
 }
@@ -129,11 +136,17 @@ fn Search.search_progression(
   edit offsets: [i32],
   edit hits: List<u64>,
 ) {
-  var block = [u8(0); block_bytes]
+  var blocks = [[u8(0); block_bytes]; blocks_at_once]
   length = (@family.host().at(@end - 1) - first) / @stride + 1
   for skipped in u64(0)..length by block_size {
     progression = Progression { first: first + skipped * @stride, stride: @stride }
-    @sieve.fill(progression.first, edit block)
+    index = Int(skipped / block_size % blocks_at_once)
+    if index == 0 {
+      left = (length - skipped).ceil_div(block_size)
+      @sieve.fill(progression.first, edit blocks[..Int(min(left, blocks_at_once))])
+    }
+
+    edit block = blocks[index]
     if @squares is some(squares) { squares.apply(selection, progression.first, edit block) }
 
     size = Int(min(length - skipped, block_size))

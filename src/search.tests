@@ -58,7 +58,8 @@ test "a known factor is found just when the range includes it" {
 test "a factor is found once, on either side of the border between two blocks" {
   candidates = Candidates(Piece { base: 2, order: 67 })
   k = 761_838_257_287 / candidates.step()
-  expect hits_of(candidates, k - 4 * block_size + each(u64(0), 1), k + 5) == [761_838_257_287]
+  before = 4 * block_size * each(u64(1), blocks_at_once) - each(u64(0), 1)
+  expect hits_of(candidates, k - before, k + 5) == [761_838_257_287]
 }
 
 test "a factor is found once in a range with many progressions and chunks" {

@@ -62,34 +62,46 @@ pub fn Sieve.new(stride: u64, depth: Int) -> Sieve {
   Sieve { groups }
 }
 
-// Sets a bit for each candidate from `first` on that has none of the primes as a factor.
-pub simd fn Sieve.fill(self, first: u64, edit block: Block) {
+// Sets a bit for each candidate from `first` on that has none of the primes as a factor. A group
+// goes through all the blocks before the next one starts, while its patterns are in the cache.
+pub simd fn Sieve.fill(self, first: u64, edit blocks: [Block]) {
   (low, high) = ([F64(first & 0xffff_ffff); 8], [F64(first >> 32); 8])
-  var starts = [u32(0); prime_bound / 4]
-  for at, group in @groups {
-    bytes = plus_product(times(low, group.low), high, group.high)
-    moved = minus_product(bytes, rounded_product(bytes, group.inverse), group.prime)
+  for edit block in blocks { block = [u8(255); block_bytes] }
+  for group in @groups {
+    var bytes = plus_product(times(low, group.low), high, group.high)
+    for edit block in blocks {
+      starts = group.starts(bytes)
+      bytes = plus(bytes, [F64(block_bytes); 8])
 
-    // Adding 2^52 leaves a whole number in a float's lowest bits.
-    floats = plus(plus(moved, group.middle), [F64(1 << 52); 8])
-    var words = [u64(0); 8], row = [u32(0); 8]
-    for lane in 0..8 { words[lane] = floats[lane].bits() }
-    for lane in 0..8 { row[lane] = u32.wrap(words[lane]) }
-    starts[8 * at..8 * at + 8].copy_from(row)
-  }
+      var kept = [[u8(0); 64]; block_bytes / 64]
+      for row in 0..block_bytes / 64 {
+        for lane in 0..64 { kept[row][lane] = block[64 * row + lane] }
+      }
 
-  var kept = [[u8(255); 64]; block_bytes / 64]
-  for byte in starts[..8 * @groups.size] {
-    start = Int(byte)
-    pattern = patterns[start..start + block_bytes]
-    for row in 0..block_bytes / 64 {
-      for lane in 0..64 { kept[row][lane] &= pattern[64 * row + lane] }
+      for start in starts {
+        pattern = patterns[Int(start)..Int(start) + block_bytes]
+        for row in 0..block_bytes / 64 {
+          for lane in 0..64 { kept[row][lane] &= pattern[64 * row + lane] }
+        }
+      }
+
+      for row in 0..block_bytes / 64 {
+        for lane in 0..64 { block[64 * row + lane] = kept[row][lane] }
+      }
     }
   }
+}
 
-  for row in 0..block_bytes / 64 {
-    for lane in 0..64 { block[64 * row + lane] = kept[row][lane] }
-  }
+// Returns the places that are this many bytes from the middles of the patterns, modulo the primes.
+inline fn Group.starts(self, bytes: Row) -> [u32; 8] {
+  moved = minus_product(bytes, rounded_product(bytes, @inverse), @prime)
+
+  // Adding 2^52 leaves a whole number in a float's lowest bits.
+  floats = plus(plus(moved, @middle), [F64(1 << 52); 8])
+  var words = [u64(0); 8], starts = [u32(0); 8]
+  for lane in 0..8 { words[lane] = floats[lane].bits() }
+  for lane in 0..8 { starts[lane] = u32.wrap(words[lane]) }
+  starts
 }
 
 // The positions of each byte's set bits, and then zeros.

@@ -6,23 +6,24 @@ test "a block's bits are those that dividing by each prime gives" (
   depth: Depth,
 ) {
   sieve = Sieve(stride, depth)
-  var block = [u8(0); block_bytes]
-  sieve.fill(first, edit block)
+  var blocks = [[u8(0); block_bytes]; 2]
+  sieve.fill(first, edit blocks)
 
   // It works in whole groups, so it may go a little deeper, or leave out the last few primes.
   usable = odd_primes.filter(prime => Int(stride) % prime != 0)
   used = usable[..8 * sieve.groups.size]
   expect used.size >= min(usable.count(prime => prime <= depth), usable.size - 7)
-  for bit in 0..block_size by 13 {
+  for bit in 0..2 * block_size by 13 {
     has_small_factor = used.any(prime => (i128(first) + i128(stride) * bit) % prime == 0)
-    expect ((block[bit / 8] >> (bit % 8)) & 1 == 0) == has_small_factor
+    byte = blocks[bit / block_size][bit % block_size / 8]
+    expect ((byte >> (bit % 8)) & 1 == 0) == has_small_factor
   }
 }
 
 test "about two candidates in five are left" {
-  var block = [u8(0); block_bytes]
-  Sieve(8 * 3 * 5 * 7 * 11 * 997, 500).fill(1_000_000_007, edit block)
-  expect 1600 < block.sum(bits => bits.count_ones()) < 1900
+  var blocks = [[u8(0); block_bytes]; 1]
+  Sieve(8 * 3 * 5 * 7 * 11 * 997, 500).fill(1_000_000_007, edit blocks)
+  expect 1600 < blocks[0].sum(bits => bits.count_ones()) < 1900
 }
 
 test "a block's set bits are listed in order, however many a byte has" (first: u8, last: u8) {

@@ -63,9 +63,11 @@ fn pattern_of(period: Int) -> List<u8> {
   bytes
 }
 
+pub fn Squares.has_pattern(self) -> Bool { @period > 1 }
+
 // Returns the symbol of all the candidates in the progression from `first`, if there's no pattern.
 pub fn Squares.steady_symbol(self, first: u64) -> Int? {
-  if @period == 1 { word.jacobi(@steady_part, first) } else { none }
+  if @has_pattern() { none } else { word.jacobi(@steady_part, first) }
 }
 
 // Which of a progression's candidates to test, by their bits in the pattern.
