@@ -3,6 +3,7 @@ import ./chain { float_bound }
 import ./cyclotomic { Piece }
 import ./number { Base }
 import ./primality
+import ./word
 
 type SmallOrder = Int where 1 <= it <= 5000
 type Lane = Int where 0 <= it < width
@@ -72,5 +73,21 @@ test "a published factor is a hit for every multiple of its order" {
     var hits = List<u64>()
     power.test(Progression { first: known.prime, stride: 0 }, [0; width], 1, edit hits)
     expect hits == [known.prime]
+  }
+}
+
+test "a hit is noticed with the largest bases and candidates for floats" (
+  order: SmallOrder,
+  seed: u64,
+) {
+  step = u64(if order % 2 == 0 { order } else { 2 * order })
+  var k = float_bound / step - width
+  while primality.label(Nat.from_u64(k * step + 1)) is :composite { k -= 1 }
+  prime = k * step + 1
+
+  // About one root in eight can be raised by the prime, and stay within the largest base.
+  for offset in u64(0)..24 {
+    base = word.pow_mod(seed ^ offset, prime / u64(order), prime) + prime
+    if base <= chain.largest_base { check_batch(Candidates(Piece { base, order }), k) }
   }
 }

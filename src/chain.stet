@@ -11,6 +11,9 @@ import ./candidates { Candidates }
 pub const float_bound: u64 = 1_000_000_000_000_000
 pub const least_candidate: u64 = 64
 
+// A square is at most 0.95 q from zero, so its product with this base is still less than q from it.
+pub const largest_base: u64 = 1 << 50
+
 // The power that a chain starts from, which is exactly high + low. A wide one is reduced twice.
 pub data Head { high: F64, low: F64, is_wide: Bool }
 
@@ -27,7 +30,7 @@ data Reach { exact: Int, factor: Int, target: Int, narrow: Int, least_wide: Int,
 pub fn Chain.of(candidates: Candidates, least: u64, most: u64) -> Chain? {
   require least_candidate <= least <= most
 
-  if max(candidates.base, most) > float_bound { return none }
+  if candidates.base > largest_base or most > float_bound { return none }
   reach = Reach(candidates.base, least, most)
 
   var best = reach.route(candidates.exponent, candidates.exponent % 2)

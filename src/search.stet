@@ -6,6 +6,7 @@
 import parallel
 import ./batch { Power, Progression }
 import ./candidates { Candidates }
+import ./chain { float_bound }
 import ./family { Family }
 import ./sieve { Sieve, block_bytes, block_size }
 import ./squares { Selection, Squares }
@@ -37,15 +38,20 @@ pub fn hits(pieces: [Candidates], least: u64, most: u64) -> List<u64> {
     }
   }
 
-  sieved = max(least, sieve.prime_bound)
-  if sieved <= most {
-    families = family.gather(pieces, (most - sieved) / shortest_progression)
-    found.append(parallel.map(families, members => family_hits(members, sieved, most)).flatten())
-  }
+  // Floats are far quicker, so the candidates that fit them are searched apart from those that
+  // don't.
+  found.append(sieved_hits(pieces, max(least, sieve.prime_bound), min(most, float_bound)))
+  found.append(sieved_hits(pieces, max(least, float_bound + 1), most))
 
   found.sort()
   found.dedup()
   found
+}
+
+fn sieved_hits(pieces: [Candidates], least: u64, most: u64) -> List<u64> {
+  if least > most { return [] }
+  families = family.gather(pieces, (most - least) / shortest_progression)
+  parallel.map(families, members => family_hits(members, least, most)).flatten()
 }
 
 fn family_hits(members: Family, least: u64, most: u64) -> List<u64> {

@@ -69,6 +69,13 @@ test "a factor is found once in a range with many progressions and chunks" {
   expect hits_of(candidates, k - each(u64(0), chunk_size), k + chunk_size + 9) == [193_707_721]
 }
 
+test "a factor is found on either side of the largest candidate for floats" {
+  // These are the primes nearest to it, and each divides its predecessor plus 1.
+  prime: u64 = each(float_bound - 11, float_bound + 37)
+  candidates = Candidates(Piece { base: prime - 1, order: 2 })
+  expect hits([candidates], float_bound - 1000, float_bound + 1000) == [prime]
+}
+
 test "the last candidates below 2^64 can be tried" {
   piece = Piece { base: 3, order: each(1, 2, 7) }
   end = Candidates(piece).end(u64.max_value())
