@@ -12,14 +12,38 @@ import ./search
 const smallest_round: u64 = 1 << 14
 const largest_round: u64 = 1 << 33
 
-// Divides out each piece's prime candidates up to `limit`, and returns the labels of its parts.
-pub fn search_and_label(
-  pieces: [Candidates],
-  edit factors: [Factors],
-  limit: u64,
-) -> List<List<Label>> {
+// A piece's factors, and a label for each of its parts.
+pub data Labeled { factors: Factors, labels: List<Label> }
+
+// Divides out each piece's prime candidates up to `limit`, and labels what results.
+pub fn search_and_label(pieces: [Candidates], factors: [Factors], limit: u64) -> List<Labeled> {
   require factors.size == pieces.size
-  claim every at in 0..factors.size { factors[at].whole == (old factors)[at].whole }
+  claim result.size == factors.size
+  claim every at in 0..factors.size { result[at].factors.whole == factors[at].whole }
+
+  // The last pieces may take longer to label than to search. They go ahead by themselves, so that
+  // they're labeled while the others are still being searched.
+  var cut = pieces.size
+  while cut > 0 and not is_worth_labeling(factors[cut - 1], limit / pieces[cut - 1].step()) {
+    cut -= 1
+  }
+
+  if cut == 0 or cut == pieces.size { return search_together(pieces, factors, limit) }
+
+  (long, short) = parallel.both_complete(
+    () => search_together(pieces[cut..], factors[cut..], limit),
+    () => search_together(pieces[..cut], factors[..cut], limit),
+  )
+
+  short + long
+}
+
+fn search_together(pieces: [Candidates], given: [Factors], limit: u64) -> List<Labeled> {
+  require given.size == pieces.size
+  claim result.size == given.size
+  claim every at in 0..given.size { result[at].factors.whole == given[at].whole }
+
+  var factors = copy given
 
   // A piece's labels are kept until it's split again.
   var labels = List<List<Label>?>.filled(pieces.size, none)
@@ -46,13 +70,9 @@ pub fn search_and_label(
     searched = most
   }
 
-  // The longest pieces tend to come last, and should be started first.
-  last_first = parallel.filled_by(pieces.size, back => {
-    at = pieces.size - 1 - back
-    labels[at] else labels_of(pieces[at], factors[at])
-  })
-
-  last_first.reversed()
+  last_labels =
+    parallel.filled_by(pieces.size, at => labels[at] else labels_of(pieces[at], factors[at]))
+  List.filled_by(pieces.size, at => Labeled { factors: factors[at], labels: last_labels[at] })
 }
 
 fn round_end(searched: u64, step: u64, limit: u64) -> u64 {

@@ -32,13 +32,13 @@ pub fn factor(number: Number, known_factors: [Nat], limit: u64) -> Tree {
   values = parallel.map(pieces, piece => piece.value())
   if multiply(values).compare(whole) != 0 { panic("algebra guarantees the product of the pieces") }
 
-  var factors =
+  factors =
     parallel.filled_by(pieces.size, at => first_factors(pieces[at], values[at], known_factors))
-  labels = rounds.search_and_label(pieces.map(piece => Candidates(piece)), edit factors, limit)
+  found = rounds.search_and_label(pieces.map(piece => Candidates(piece)), factors, limit)
   branches = List.filled_by(pieces.size, at => Branch {
     piece: pieces[at],
-    factors: factors[at],
-    labels: labels[at],
+    factors: found[at].factors,
+    labels: found[at].labels,
   })
 
   proof leaves_multiply_to_pieces(branches, values)
