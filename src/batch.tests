@@ -43,7 +43,7 @@ test "a hit is noticed in any lane, on both sides of the float kernel's bound" (
   seed: u64,
   lane: Lane,
 ) {
-  near: u64 = each(1 << 32, float_bound - 400_000, float_bound, 1 << 53, u64.max_value() - 400_000)
+  near: u64 = each(1 << 32, float_bound - 700_000, float_bound, 1 << 53, u64.max_value() - 700_000)
   step = u64(if order % 2 == 0 { order } else { 2 * order })
   var k = near / step
   while primality.label(Nat.from_u64(k * step + 1)) is :composite { k -= 1 }

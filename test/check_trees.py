@@ -3,6 +3,7 @@
 
 Only the built program runs the vector code and uses several cores.
 """
+import hashlib
 import math
 import os
 import random
@@ -87,3 +88,20 @@ assert leaves(46, 512, "--plus", "1e6") == {46**512 + 1: "probably prime"}
 for base in [2, 3, 7, 10, 12, 99, 1001, 65537]:
     for form in [None, "--plus"]:
         leaves(base, rng.randint(1500, 4000) // base.bit_length(), form, "1e6")
+
+# Whole trees at full depth, where pieces share long progressions. The digest is of what the program
+# printed before it was tuned, with a plain sieve and long division.
+runs = [
+    f"{base} {exponent}{form}"
+    for base, first in [(10, 325), (2, 1020)]
+    for exponent in range(first, first + 12)
+    for form in ["", " --plus"]
+]
+runs += ["1000003 101 --limit 4e11", "1021 210 --limit 1e10"]
+runs += ["10 20000", "10 8177 --repunit", "2 32768 --plus"]
+trees = b"".join(subprocess.check_output([os.environ["PROGRAM"], *run.split()]) for run in runs)
+expected = "ee1ba7d3ce54eae2df3597ee7456e94f200aced581f1b82b05a13d6768dd8718"
+assert hashlib.sha256(trees).hexdigest() == expected
+
+# The longest prime that's tried, which takes 44,495 squarings with none of them wrong.
+assert b"proved prime" in subprocess.check_output([os.environ["PROGRAM"], "2", "44497"])
