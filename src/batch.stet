@@ -8,6 +8,9 @@ import ./rows { Row, minus, minus_product, plus, plus_product, rounded_product, 
 pub const width = 64
 const height = width / 8
 
+// Words go a part of a batch at a time, since the loops over more of them are slower when unrolled.
+const word_width = 8
+
 // The candidate at offset i is first + i * stride.
 pub data Progression { first: u64, stride: u64 }
 
@@ -53,8 +56,10 @@ fn Power.find_batch(self, progression: Progression, offsets: [i32]) -> Size? {
   require offsets.size % width == 0
 
   if @chain is some(chain) { return find_in_floats(chain, progression, offsets) }
-  for at in 0..offsets.size by width {
-    if any_passes_in_words(@candidates, progression, offsets[at..at + width]) { return at }
+  for at in 0..offsets.size by word_width {
+    if any_passes_in_words(@candidates, progression, offsets[at..at + word_width]) {
+      return at - at % width
+    }
   }
 
   none
@@ -171,10 +176,10 @@ inline fn product(a: Row, b: Row, q: Row, inverse: Row) -> Row {
 
 // Tests candidates of any size, with each residue kept in Montgomery form: times 2^64, modulo q.
 fn any_passes_in_words(candidates: Candidates, progression: Progression, offsets: [i32]) -> Bool {
-  require offsets.size == width
+  require offsets.size == word_width
 
-  var q = [u64(0); width], inverse = [u64(0); width], base = [u64(0); width]
-  for i in 0..width {
+  var q = [u64(0); word_width], inverse = [u64(0); word_width], base = [u64(0); word_width]
+  for i in 0..word_width {
     q[i] = progression.at(offsets[i])
     inverse[i] = word_inverse(q[i])
     small = if candidates.base < q[i] { candidates.base } else { candidates.base % q[i] }
@@ -183,13 +188,13 @@ fn any_passes_in_words(candidates: Candidates, progression: Progression, offsets
 
   var x = copy base
   for bit in reverse 0..candidates.exponent.bit_width() - 1 {
-    for i in 0..width { x[i] = montgomery_product(x[i], x[i], q[i], inverse[i]) }
+    for i in 0..word_width { x[i] = montgomery_product(x[i], x[i], q[i], inverse[i]) }
     if (candidates.exponent >> bit) & 1 == 1 {
-      for i in 0..width { x[i] = montgomery_product(x[i], base[i], q[i], inverse[i]) }
+      for i in 0..word_width { x[i] = montgomery_product(x[i], base[i], q[i], inverse[i]) }
     }
   }
 
-  for i in 0..width {
+  for i in 0..word_width {
     target = if candidates.is_plus { q[i] - 1 } else { 1 }
     if montgomery_product(x[i], 1, q[i], inverse[i]) == target { return true }
   }
