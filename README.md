@@ -54,21 +54,29 @@ the output couldn't be written.
 2. 2 and the primes that divide d are tried directly. Every other prime factor of Φd(b) is 1 more than
    a multiple of d. (src/candidates.stet)
 3. A sieve drops the candidates that have a small factor, or for which b is wrongly a square or not
-   one. (src/sieve.stet)
-4. The rest are tested by a word-sized power of b, 32 at a time on every core. The long number is
-   divided only by those that pass. (src/batch.stet, src/search.stet)
+   one. Pieces that have candidates in common are searched together. (src/search.stet,
+   src/sieve.stet, src/squares.stet, src/family.stet)
+4. The rest are tested by a word-sized power of b, 64 at a time on every core. The long number is
+   divided only by those that pass. (src/chain.stet, src/batch.stet, src/rounds.stet)
+5. A long leaf is labeled by powers modulo the b^e - 1 or b^e + 1 that it divides, with Fourier
+   transforms in place of long multiplication and division. (src/primality.stet, src/ring.stet,
+   src/fourier.stet)
 
-Four cores get through over ten billion candidates a second, or one to two billion once the base or the
-candidates pass 2^50. On long pieces the labels take most of the time: twice the digits take about six
-times as long. Nothing is printed until the tree is complete.
+Four cores with AVX-512 get through 15 to 30 billion candidates a second, or about two billion once the
+base or the candidates pass 10^15. On long pieces the labels take most of the time: twice the digits
+take about four and a half times as long. Some bases in the hundreds, and most larger ones, are too
+large for the transforms, and their long leaves take tens of times longer. Nothing is printed until the
+tree is complete.
 
 | Arguments | Time on four cores |
 |-|-|
-| `10 1000 --repunit` | 0.2 s |
-| `10 1000 --repunit --limit 2e13` | 29 s |
-| `10 10000` | 0.7 s |
-| `10 25013 --repunit`, a single piece of 25,013 digits | 47 s |
-| `2 216091`, a prime of 65,050 digits | 74 s |
+| `10 1000 --repunit` | 0.1 s |
+| `10 1000 --repunit --limit 2e13` | 14 s |
+| `10 10000` | 0.15 s |
+| `10 25013 --repunit`, a single piece of 25,013 digits | 2 s |
+| `2 216091`, a prime of 65,050 digits | 11 s |
+
+Each of those takes about 3 MB of memory or less.
 
 ## What's proved, checked and tested
 **Proved,** for every run that reaches an answer:
@@ -84,7 +92,10 @@ all the leaves multiply back to exactly the number.
 **Only tested:**
 - No prime factor up to the limit is missed. The whole search is compared with trial division, and
   the sieve and the batches with testing each candidate in turn.
-- The labels are right. They're compared with trial division, published pseudoprimes and a separate
-  test in Python.
+- The labels are right. They're compared with trial division, published primes and pseudoprimes, long
+  division and a separate test in Python.
+- The floats in the batches and the transforms give exact answers. The bounds on their rounding are
+  worked out by hand, in comments. Each long product's digits are measured against the bound first, and
+  it's done by long multiplication if they're too large.
 - A correct supplied factor ends up as a leaf or a product of leaves.
 - Reading the command line and printing the tree. A script multiplies the printed leaves back.
