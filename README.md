@@ -62,7 +62,7 @@ the output couldn't be written.
    transforms in place of long multiplication and division. (src/primality.stet, src/ring.stet,
    src/fourier.stet)
 
-Four cores with AVX-512 get through 15 to 30 billion candidates a second, or about two billion once the
+Four cores with AVX-512 get through 15 to 30 billion candidates a second, or one to two billion once the
 base or the candidates pass 10^15. On long pieces the labels take most of the time: twice the digits
 take about four and a half times as long. Some bases in the hundreds, and most larger ones, are too
 large for the transforms, and their long leaves take tens of times longer. Nothing is printed until the

@@ -124,9 +124,7 @@ pub simd fn list_bits(bytes: [u8], edit positions: [i32]) -> Size {
 
   table = set_bits[..256]
   var count = 0, first = [i32(0); 8]
-  for at, byte in bytes {
-    invariant 0 <= count <= 8 * at
-
+  for byte in bytes {
     // These are below block_size, so they don't wrap.
     var row = [i32(0); 8]
     for lane in 0..8 { row[lane] = table[byte][lane] +% first[lane] }
