@@ -1,46 +1,126 @@
 // Number theory on numbers that fit in a machine word.
 import big
+import ./primes { divides, is_prime, least_prime }
+
+pub fn smallest_factor(n: Int) -> Int {
+  require n > 1
+  claim result == least_prime(n) and is_prime(result)
+
+  proof primes.least_prime_is_prime(n)
+  var trial = 2
+  while trial <= n / trial {
+    invariant 2 <= trial <= least_prime(n)
+
+    if n % trial == 0 { return trial }
+    trial += 1
+  }
+
+  proof primes.least_prime_is_small(n)
+  prove trial * trial > n
+  n
+}
 
 // Returns the primes that divide n, each once and in rising order.
 pub fn prime_factors(n: Int) -> List<Int> {
   require n >= 1
-
-  var primes = List<Int>(), rest = n, trial = 2
-  while trial <= rest / trial {
-    if rest % trial == 0 { primes.push(trial) }
-    while rest % trial == 0 { rest /= trial }
-    trial += 1
+  claim every prime in result { is_prime(prime) and divides(prime, n) }
+  claim every prime in 2..=n {
+    if is_prime(prime) and divides(prime, n) { result.has(prime) }
   }
 
-  if rest > 1 { primes.push(rest) }
-  primes
+  var found = List<Int>(), rest = n
+  while rest > 1 {
+    invariant rest >= 1 and divides(rest, n)
+    invariant every prime in found { is_prime(prime) and divides(prime, n) }
+    invariant every prime in 2..=n {
+      if is_prime(prime) and divides(prime, n) { found.has(prime) or divides(prime, rest) }
+    }
+
+    factor = smallest_factor(rest)
+    proof primes.divides_in_turn(factor, rest, n)
+    if found.last() != factor { found.push(factor) }
+    proof primes.without_factor(rest, factor)
+    proof primes.divides_in_turn(rest / factor, rest, n)
+    rest /= factor
+  }
+
+  found
+}
+
+pub spec fn is_rising(numbers: [Int]) -> Bool {
+  every j in 0..numbers.size {
+    every i in 0..j { numbers[i] < numbers[j] }
+  }
 }
 
 // Returns all the divisors of n, in rising order.
 pub fn divisors(n: Int) -> List<Int> {
   require n >= 1
-
-  var found = List<Int>()
-  for small in 1..=n.isqrt() {
-    if n % small != 0 { continue }
-    found.push(small)
-    if n / small != small { found.push(n / small) }
+  claim is_rising(result)
+  claim every divisor in result { divides(divisor, n) }
+  claim every divisor in 1..=n {
+    if divides(divisor, n) { result.has(divisor) }
   }
 
-  found.sorted()
+  root = n.isqrt()
+  var low = List<Int>(), high = List<Int>()
+  for small in 1..root + 1 {
+    invariant is_rising(low) and is_rising(high)
+    invariant every divisor in low { divides(divisor, n) and divisor < small }
+    invariant every divisor in high {
+      divides(divisor, n) and divisor > root and n / divisor < small
+    }
+
+    invariant every divisor in 1..small {
+      if divides(divisor, n) { low.has(divisor) }
+    }
+
+    invariant every divisor in root + 1..=n {
+      if divides(divisor, n) and n / divisor < small { high.has(divisor) }
+    }
+
+    if n % small != 0 { continue }
+    low.push(small)
+    proof primes.cofactor_divides(small, n)
+    prove every divisor in high { n / small < divisor }
+    prove every divisor in root + 1..=n {
+      if divides(divisor, n) and n / divisor == small { divisor == n / small }
+    } by {
+      primes.cofactor_divides(divisor, n)
+    }
+
+    if n / small > root { high.insert(0, n / small) }
+  }
+
+  prove every divisor in root + 1..=n { n / divisor <= root }
+  low + high
 }
 
 // Writes n as root^power, with the smallest root that there is.
 pub fn smallest_root(n: u64) -> (u64, Int) {
   require n >= 2
+  claim 1 <= result.1 < 64 and big.power(result.0, result.1) == n
 
   for power in reverse 2..n.bit_width() {
     // A root is at most 2^32, so the float's error is far too small to change how it rounds.
     root = u64(F64(n).pow(1.0 / F64(power)).round().to_int() else panic("a root is small"))
-    if root.checked_pow(power) == n { return (root, power) }
+    if is_power(n, root, power) { return (root, power) }
   }
 
   (n, 1)
+}
+
+fn is_power(n: u64, root: u64, power: Size) -> Bool {
+  claim if result { big.power(root, power) == n }
+
+  var total: u64 = 1
+  for done in 0..power {
+    invariant total == big.power(root, done)
+
+    total = total.checked_mul(root) else return false
+  }
+
+  total == n
 }
 
 // Returns the Jacobi symbol (a/n). For a prime n, that's 1 if a is a nonzero square modulo n, 0 if
