@@ -1,7 +1,11 @@
 // Decides what can honestly be said about whether a number is prime.
-import big { Nat }
+part proofs/primality
+
+import big { Nat, power }
 import ./modular { LongDivision, Modular }
 import ./number { Base }
+import ./orders
+import ./primes { divides, is_prime }
 import ./ring { Ring }
 import ./word
 
@@ -26,9 +30,56 @@ const one = Nat.from_u64(1)
 // Stands for base^exponent + 1 if `is_plus`, or else base^exponent - 1.
 pub data Multiple { base: Base, exponent: Size, is_plus: Bool }
 
+// How many times 2 divides n, and what's left of it then.
+spec fn twos_in(n: Int) -> Int {
+  claim result >= 0
+
+  if n > 0 and n % 2 == 0 { twos_in(n / 2) + 1 } else { 0 }
+}
+
+spec fn odd_part(n: Int) -> Int {
+  claim if n > 0 { result > 0 and result * power(2, twos_in(n)) == n }
+
+  if n > 0 and n % 2 == 0 { odd_part(n / 2) } else { n }
+}
+
+// The strong test, as a textbook gives it. With n - 1 = odd * 2^twos, either base^odd is 1, or it
+// gets to -1 in fewer than `twos` squarings.
+pub spec fn is_strong_probable_prime(n: Int, base: Int) -> Bool {
+  opaque
+
+  n > 1
+    and (squared(n, base, 0) == 1
+      or any times in 0..twos_in(n - 1) { squared(n, base, times) == n - 1 })
+}
+
+spec fn squared(n: Int, base: Int, times: Int) -> Int {
+  opaque
+
+  require n > 1
+
+  power(base, odd_part(n - 1) * power(2, times)) % n
+}
+
+// What the paper asks of a prime below its bound. The numbers are written out again, so that a slip
+// in the constants above can't pass.
+pub spec fn is_certified(n: Int) -> Bool {
+  opaque
+
+  first_primes: [Int] = [2, 3, 5, 7, 11, 13, 17, 19, 23, 29, 31, 37, 41]
+  n < 3_317_044_064_679 * 1_000_000_000_000 + 887_385_961_981
+    and (first_primes.has(n) or every base in first_primes { is_strong_probable_prime(n, base) })
+}
+
 // Labels a divisor of `multiple`. A long one is tested modulo that, if it's quicker.
 pub fn label(n: Nat, multiple: Multiple? = none) -> Label {
   require n.compare(one) > 0
+
+  // A word is always settled, and no prime is called composite.
+  claim if n.value() < 1 << 64 {
+    (result is :proved_prime and is_certified(n.value()))
+      or (result is :composite and not is_prime(n.value()))
+  }
 
   if n.to_u64() is some(small) {
     return if is_prime_word(small) { :proved_prime } else { :composite }
@@ -38,8 +89,8 @@ pub fn label(n: Nat, multiple: Multiple? = none) -> Label {
 
   if n.compare(proving_bound) < 0 {
     plain = LongDivision { modulus: n }
-    is_prime = proving_bases.all(base => passes_strong_test(n, base, plain))
-    return if is_prime { :proved_prime } else { :composite }
+    passes_all = proving_bases.all(base => passes_strong_test(n, base, plain))
+    return if passes_all { :proved_prime } else { :composite }
   }
 
   if n.count_ones() == n.bit_length() {
@@ -64,19 +115,44 @@ fn quicker_ring(n: Nat, multiple: Multiple?) -> Ring? {
 
 // The same tests as for any n below the proving bound, without a long number.
 fn is_prime_word(n: u64) -> Bool {
-  if proving_bases.any(prime => n % prime == 0) { return proving_bases.has(n) }
+  require n > 1
+  claim if is_prime(n) { result }
+  claim if result { is_certified(n) }
 
-  twos = (n - 1).trailing_zeros()
-  proving_bases.all(base => {
-    var x = word.pow_mod(base, (n - 1) >> twos, n)
-    if x == 1 { return true }
-    for _ in 0..twos {
-      if x == n - 1 { return true }
-      x = word.mul_mod(x, x, n)
-    }
+  if proving_bases.first_where(prime => n % prime == 0) is some(prime) {
+    proof if is_prime(n) { primes.divisor_of_prime(prime, n) }
+    return n == prime
+  }
 
-    false
-  })
+  proof if is_prime(n) { primes_pass_every_base(n) }
+  proving_bases.all(base => word_passes_strong_test(n, base))
+}
+
+fn word_passes_strong_test(n: u64, base: u64) -> Bool {
+  require n > 1
+  claim result == is_strong_probable_prime(n, base)
+
+  var odd = n - 1, twos = 0
+  while odd % 2 == 0 {
+    invariant odd > 0 and odd_part(odd) == odd_part(n - 1) and twos + twos_in(odd) == twos_in(n - 1)
+
+    (odd, twos) = (odd / 2, twos + 1)
+  }
+
+  var x = word.pow_mod(base, odd, n)
+  proof unfold squared(n, base, 0)
+  proof unfold is_strong_probable_prime(n, base)
+  if x == 1 { return true }
+  for times in 0..twos {
+    invariant x == squared(n, base, times) and x < n
+    invariant every earlier in 0..times { squared(n, base, earlier) != n - 1 }
+
+    if x == n - 1 { return true }
+    proof next_square(n, base, times)
+    x = word.mul_mod(x, x, n)
+  }
+
+  false
 }
 
 // Settles whether an n = 2^bits - 1 above 3 is prime.

@@ -46,10 +46,10 @@ test "2^128 + 1 is composite, though it passes the strong test to base 2" {
 test "each test passes the primes and its known pseudoprimes, and nothing else" {
   for n in 5..6000 by 2 {
     number = Nat.from_u64(u64(n))
-    is_prime = has_no_divisor(n)
+    is_a_prime = has_no_divisor(n)
     plain = LongDivision { modulus: number }
-    expect passes_strong_test(number, 2, plain) == (is_prime or [2047, 3277, 4033, 4681].has(n))
-    expect passes_lucas_test(number, plain) == (is_prime or [989, 3239, 5777].has(n))
+    expect passes_strong_test(number, 2, plain) == (is_a_prime or [2047, 3277, 4033, 4681].has(n))
+    expect passes_lucas_test(number, plain) == (is_a_prime or [989, 3239, 5777].has(n))
   }
 }
 

@@ -1,0 +1,56 @@
+// Why every prime passes the strong test.
+part of primality
+
+proof fn next_square(n: Int, base: Int, times: Int) {
+  require n > 1, base >= 0, times >= 0
+  claim squared(n, base, times + 1) == squared(n, base, times) * squared(n, base, times) % n
+  claim 0 <= squared(n, base, times) < n
+
+  exponent = odd_part(n - 1) * power(2, times)
+  x = power(base, exponent)
+  unfold squared(n, base, times)
+  unfold squared(n, base, times + 1)
+  prove odd_part(n - 1) * power(2, times + 1) == exponent + exponent
+  big.exponents_add(base, exponent, exponent)
+  big.power_is_nonnegative(base, exponent)
+  orders.product_of_remainders(x, x, n)
+}
+
+// Going back from a 1, the first square root that isn't 1 is -1.
+proof fn before_a_one(prime: Int, base: Int, times: Int) {
+  require is_prime(prime), base >= 0, times >= 0, squared(prime, base, times) == 1
+  decreases times
+  claim squared(prime, base, 0) == 1
+    or any earlier in 0..times { squared(prime, base, earlier) == prime - 1 }
+
+  if times > 0 {
+    root = squared(prime, base, times - 1)
+    next_square(prime, base, times - 1)
+    orders.one_by_remainder(root * root, prime)
+    orders.root_of_one(root, prime)
+    prove root == 1 or root == prime - 1
+    if root == 1 { before_a_one(prime, base, times - 1) }
+  }
+}
+
+proof fn primes_pass_strong_test(prime: Int, base: Int) {
+  require is_prime(prime), 0 < base, not divides(prime, base)
+  claim is_strong_probable_prime(prime, base)
+
+  orders.fermats_little_theorem(base, prime)
+  orders.one_by_remainder(power(base, prime - 1), prime)
+  unfold squared(prime, base, twos_in(prime - 1))
+  before_a_one(prime, base, twos_in(prime - 1))
+  unfold is_strong_probable_prime(prime, base)
+}
+
+proof fn primes_pass_every_base(prime: Int) {
+  require is_prime(prime), every base in proving_bases { prime % base != 0 }
+  claim every base in proving_bases { is_strong_probable_prime(prime, base) } by {
+    primes_pass_strong_test(prime, base)
+  }
+
+  prove prime > 41 by {
+    if prime <= 41 { cases prime }
+  }
+}
