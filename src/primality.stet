@@ -18,7 +18,6 @@ pub table Label  | text: Str {
 // No composite below this bound passes the strong test to all of these bases (Sorenson and Webster,
 // "Strong pseudoprimes to twelve prime bases", 2017).
 const proving_bases: [u64] = [2, 3, 5, 7, 11, 13, 17, 19, 23, 29, 31, 37, 41]
-const product_of_bases: u64 = 2 * 3 * 5 * 7 * 11 * 13 * 17 * 19 * 23 * 29 * 31 * 37 * 41
 const proving_bound = Nat.parse_decimal("3317044064679887385961981") else panic("it's a number")
 
 // What's left of a piece of base b tends to pass the strong test to base b, prime or not. So a base
@@ -67,33 +66,47 @@ pub spec fn is_certified(n: Int) -> Bool {
   opaque
 
   first_primes: [Int] = [2, 3, 5, 7, 11, 13, 17, 19, 23, 29, 31, 37, 41]
-  n < 3_317_044_064_679 * 1_000_000_000_000 + 887_385_961_981
+  n < published_bound()
     and (first_primes.has(n) or every base in first_primes { is_strong_probable_prime(n, base) })
 }
 
-// Labels a divisor of `multiple`. A long one is tested modulo that, if it's quicker.
+pub spec fn published_bound() -> Int { 3_317_044_064_679 * 1_000_000_000_000 + 887_385_961_981 }
+
+// Labels n. A long one is tested modulo `multiple`, if it divides that and it's quicker.
 pub fn label(n: Nat, multiple: Multiple? = none) -> Label {
   require n.compare(one) > 0
 
-  // A word is always settled, and no prime is called composite.
-  claim if n.value() < 1 << 64 {
+  // Below the paper's bound, every number is settled, and no prime is called composite.
+  claim if n.value() < published_bound() {
     (result is :proved_prime and is_certified(n.value()))
       or (result is :composite and not is_prime(n.value()))
+  }
+
+  // Above it, only 2^p - 1 is called proved, after the Lucas-Lehmer test.
+  claim if n.value() >= published_bound() and result is :proved_prime {
+    n.value() == power(2, n.bit_length()) - 1 and passes_lucas_lehmer(n.bit_length()) returned true
+  }
+
+  // A probable prime has passed both halves of the Baillie-PSW test.
+  claim if result is :probably_prime {
+    passes_strong_test(n, 2) returned true and passes_lucas_test(n) returned true
   }
 
   if n.to_u64() is some(small) {
     return if is_prime_word(small) { :proved_prime } else { :composite }
   }
 
-  if remainder(n, product_of_bases).gcd(product_of_bases) > 1 { return :composite }
-
-  if n.compare(proving_bound) < 0 {
-    plain = LongDivision { modulus: n }
-    passes_all = proving_bases.all(base => passes_strong_test(n, base, plain))
-    return if passes_all { :proved_prime } else { :composite }
+  if proving_bases.first_where(prime => remainder(n, prime) == 0) is some(prime) {
+    proof if is_prime(n.value()) { primes.divisor_of_prime(prime, n.value()) }
+    return :composite
   }
 
-  if n.count_ones() == n.bit_length() {
+  if n.compare(proving_bound) < 0 {
+    proof if is_prime(n.value()) { primes_pass_every_base(n.value()) }
+    return if passes_every_base(n) { :proved_prime } else { :composite }
+  }
+
+  if n.add(one) == one.shl(n.bit_length()) {
     return if is_mersenne_prime(n) { :proved_prime } else { :composite }
   }
 
@@ -106,11 +119,23 @@ pub fn label(n: Nat, multiple: Multiple? = none) -> Label {
   if passes { :probably_prime } else { :composite }
 }
 
+fn passes_every_base(n: Nat) -> Bool {
+  proved require n.value() > 2 and n.value() % 2 == 1
+  claim result == every base in proving_bases { is_strong_probable_prime(n.value(), base) }
+
+  plain = LongDivision { modulus: n }
+  proving_bases.all(base => passes_strong_test(n, base, plain))
+}
+
 fn quicker_ring(n: Nat, multiple: Multiple?) -> Ring? {
+  // Powers modulo anything else would call a prime composite.
+  claim if result is some(ring) { divides(n.value(), ring.modulus.value()) }
+
   if n.limbs.size < 12 { return none }
   Multiple { base, exponent, is_plus } = try multiple
   ring = try Ring.of(base, exponent, is_plus)
-  if n.limbs.size * n.limbs.size >= ring.digit_count() { ring } else { none }
+  is_quicker = n.limbs.size * n.limbs.size >= ring.digit_count()
+  if is_quicker and reduce(ring.modulus, n).is_zero() { ring } else { none }
 }
 
 // The same tests as for any n below the proving bound, without a long number.
@@ -180,30 +205,75 @@ fn passes_baillie_psw(n: Nat, modulo: any Modular) -> Bool {
 
 // The Miller-Rabin test, which every odd prime that's above the base passes.
 fn passes_strong_test(n: Nat, base: u64, modulo: any Modular) -> Bool {
+  spec is_exact = n.value() > 2 and n.value() % 2 == 1 and modulo.proved_modulus() == n.value()
+  claim if is_exact { result == is_strong_probable_prime(n.value(), base) }
+
   minus_one = minus(n, one)
   (odd, twos) = split_off_twos(minus_one)
 
   var x = modulo.residue(one)
   for bit in reverse 0..odd.bit_length() {
+    invariant if is_exact {
+      modulo.meaning(x) == power(base, odd.value() / power(2, bit)) % n.value()
+    }
+
+    proof if is_exact { square_and_multiply(base, odd.value(), bit, n.value()) }
     modulo.square(edit x, if odd.has_bit(bit) { base } else { 1 }, 0)
   }
 
   var value = reduce(modulo.value(x), n)
+  proof if is_exact {
+    unfold squared(n.value(), base, 0)
+    next_square(n.value(), base, 0)
+    prove modulo.meaning(x) == squared(n.value(), base, 0) and value.value() == modulo.meaning(x)
+    value.equals_by_value(one)
+    unfold is_strong_probable_prime(n.value(), base)
+  }
+
   if value == one { return true }
 
   // It passes if -1 comes up within twos - 1 squarings. Looking is slow, and after -1 there are
   // only ones, so this skips ahead, and tries a shorter stride if it lands on a 1.
   var left = twos - 1, stride = left
   while value != minus_one {
+    spec done = twos - 1 - left
+
+    invariant if is_exact {
+      0 <= stride
+        and 0 <= left <= twos - 1
+        and modulo.meaning(x) == squared(n.value(), base, done)
+        and value.value() == modulo.meaning(x)
+        and value.value() != 1
+        and (every times in 0..done { squared(n.value(), base, times) != n.value() - 1 })
+        and (stride > 0 or left == 0 or squared(n.value(), base, done + 1) == 1)
+    }
+
+    proof value.equals_by_value(minus_one)
     stride = min(stride, left)
+    proof if is_exact { only_ones_follow(n.value(), base, done + 1, twos) }
     if stride == 0 { return false }
 
     var ahead = copy x
-    for _ in 0..stride { modulo.square(edit ahead, 1, 0) }
+    for times in 0..stride {
+      invariant if is_exact {
+        modulo.meaning(ahead) == squared(n.value(), base, done + times)
+      }
+
+      proof if is_exact { next_square(n.value(), base, done + times) }
+      modulo.square(edit ahead, 1, 0)
+    }
+
     landed = reduce(modulo.value(ahead), n)
+    proof if is_exact {
+      next_square(n.value(), base, done + stride)
+      landed.equals_by_value(one)
+      no_minus_one_before(n.value(), base, done + stride)
+    }
+
     if landed == one { stride /= 2 } else { (x, value, left) = (ahead, landed, left - stride) }
   }
 
+  proof value.equals_by_value(minus_one)
   true
 }
 
@@ -259,7 +329,20 @@ fn jacobi(a: u64, n: Nat) -> Int { word.jacobi(a, remainder(n, 4 * a)) }
 
 // Writes a positive n as odd * 2^twos.
 fn split_off_twos(n: Nat) -> (Nat, Int) {
-  twos = n.trailing_zeros() else panic("n is positive")
+  require not n.is_zero()
+  claim result.0.value() == odd_part(n.value()) and result.1 == twos_in(n.value())
+
+  var twos = 0
+  while not n.has_bit(twos) {
+    spec rest = n.value() / power(2, twos)
+
+    invariant twos >= 0 and rest > 0
+    invariant odd_part(rest) == odd_part(n.value()) and twos + twos_in(rest) == twos_in(n.value())
+
+    proof big.division_by_product(n.value(), power(2, twos), 2)
+    twos += 1
+  }
+
   (n.shr(twos), twos)
 }
 

@@ -108,3 +108,8 @@ test "a long piece gets the same label modulo its multiple as by long division" 
   expect label(n, multiple) == long.label and label(n) == long.label
   expect passes_strong_test(n, 2, ring) == plain_strong_test(n, 2)
 }
+
+test "a prime isn't called composite if it doesn't divide the multiple that it came with" {
+  n = Piece { base: 10, order: 317 }.value()
+  expect label(n, Multiple { base: 10, exponent: 317, is_plus: true }) == :probably_prime
+}

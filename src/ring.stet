@@ -16,7 +16,13 @@ const least_digit_bits = 4.0
 // The sizes and weights of eight digits.
 data Places { radix: Row, inverse_radix: Row, weight: Row, inverse_weight: Row }
 
-pub type Ring { modulus: Nat, is_plus: Bool, transform: Transform, places: List<Places>, room: F64 }
+pub type Ring {
+  pub readonly modulus: Nat,
+  is_plus: Bool,
+  transform: Transform,
+  places: List<Places>,
+  room: F64,
+}
 
 // Weighted digits, of either sign. `norm` is the sum of their squares.
 pub type Residue { digits: List<Row>, norm: F64 }
@@ -76,6 +82,10 @@ pub fn Ring.digit_count(self) -> Size { 8 * @places.size }
 
 pub Ring is Modular {
   Value = Residue
+
+  // The floats' rounding is out of the prover's reach, so this arithmetic is only tested.
+  spec fn proved_modulus(self) -> Int { 0 }
+  spec fn meaning(self, _x: Residue) -> Int { 0 }
 
   fn residue(self, n: Nat) -> Residue { @to_digits(n) }
   fn value(self, x: Residue) -> Nat { @from_digits(x) }

@@ -54,3 +54,40 @@ proof fn primes_pass_every_base(prime: Int) {
     if prime <= 41 { cases prime }
   }
 }
+
+proof fn square_and_multiply(base: Int, exponent: Int, bit: Int, n: Int) {
+  require base >= 0, exponent >= 0, bit >= 0, n > 0
+
+  spec half = power(base, exponent / power(2, bit + 1)) % n
+  spec multiplier = if exponent / power(2, bit) % 2 == 1 { base } else { 1 }
+  claim power(base, exponent / power(2, bit)) % n == half * half * multiplier % n
+
+  big.square_and_multiply_mod(base, exponent, bit, n)
+  big.power_is_nonnegative(base, exponent / power(2, bit + 1))
+  orders.product_of_remainders(half * half, base, n)
+  orders.product_of_remainders(half * half % n, base, n)
+}
+
+proof fn only_ones_follow(n: Int, base: Int, from: Int, to: Int) {
+  require n > 1, base >= 0, from >= 0
+  decreases to - from
+  claim if squared(n, base, from) == 1 {
+    every times in from..to { squared(n, base, times) == 1 }
+  }
+
+  if from < to and squared(n, base, from) == 1 {
+    next_square(n, base, from)
+    only_ones_follow(n, base, from + 1, to)
+  }
+}
+
+proof fn no_minus_one_before(n: Int, base: Int, end: Int) {
+  require n > 1, base >= 0, end >= 0
+  claim every times in 0..end {
+    if squared(n, base, times) == n - 1 { squared(n, base, end) == 1 }
+  } by {
+    next_square(n, base, times)
+    big.division_is_unique((n - 1) * (n - 1), n, n - 2, 1)
+    only_ones_follow(n, base, times + 1, end + 1)
+  }
+}
