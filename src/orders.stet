@@ -1,6 +1,6 @@
 // Facts about powers modulo a prime, for the proofs in other modules. Nothing here is compiled.
 import big { power }
-import ./primes { divides, is_prime }
+import ./primes { divides, is_prime, multiplicity }
 
 // Whether base^exponent is 1 modulo `modulus`.
 pub spec fn is_one(base: Int, exponent: Int, modulus: Int) -> Bool {
@@ -48,6 +48,127 @@ pub proof fn one_cancels(base: Int, m: Int, n: Int, target: Int, modulus: Int) {
   big.exponents_add(base, m, n)
   primes.divides_multiple(modulus, power(base, m) - 1, power(base, n))
   primes.divides_sum(modulus, (power(base, m) - 1) * power(base, n), power(base, n) - target)
+}
+
+// The first power of the base that's 1, or 0 if there's none.
+pub spec fn order_of(base: Int, prime: Int) -> Int {
+  opaque
+
+  claim result >= 0
+  claim if result > 0 { is_one(base, result, prime) }
+  claim every earlier in 1..(if result > 0 { result } else { prime }) {
+    not is_one(base, earlier, prime)
+  }
+
+  first_one(base, prime, 1)
+}
+
+spec fn first_one(base: Int, prime: Int, from: Int) -> Int {
+  require from >= 1
+  decreases prime - from
+  claim result == 0 or (result >= from and is_one(base, result, prime))
+  claim every earlier in from..(if result > 0 { result } else { prime }) {
+    not is_one(base, earlier, prime)
+  }
+
+  if from >= prime {
+    0
+  } else if is_one(base, from, prime) {
+    from
+  } else {
+    first_one(base, prime, from + 1)
+  }
+}
+
+// The powers that are 1 are the multiples of the order.
+pub proof fn ones_repeat(base: Int, exponent: Int, prime: Int) {
+  require is_prime(prime), base >= 0, exponent >= 1
+  claim is_one(base, exponent, prime) == divides(order_of(base, prime), exponent)
+
+  order = order_of(base, prime)
+  if order > 0 {
+    one_stays_one(base, order, exponent / order, prime)
+    one_cancels(base, order * (exponent / order), exponent % order, 1, prime)
+    prove is_one(base, exponent, prime) == is_one(base, exponent % order, prime)
+  } else if divides(prime, base) {
+    never_one(base, exponent, prime)
+  } else {
+    fermats_little_theorem(base, prime)
+  }
+}
+
+pub proof fn never_one(base: Int, exponent: Int, prime: Int) {
+  require divides(prime, base), prime > 1, exponent >= 1
+  claim not is_one(base, exponent, prime)
+
+  primes.divides_multiple(prime, base, power(base, exponent - 1))
+  primes.divides_sum(prime, power(base, exponent), -1)
+}
+
+pub proof fn order_divides_prime_less_one(base: Int, prime: Int) {
+  require is_prime(prime), base >= 0, order_of(base, prime) > 0
+  claim divides(order_of(base, prime), prime - 1)
+
+  if divides(prime, base) { never_one(base, order_of(base, prime), prime) }
+  fermats_little_theorem(base, prime)
+  ones_repeat(base, prime - 1, prime)
+}
+
+// Raising the base to a prime power takes that prime out of its order, if it's there.
+pub proof fn order_of_power(base: Int, factor: Int, prime: Int) {
+  require is_prime(prime), is_prime(factor), base >= 0
+
+  spec order = order_of(base, prime)
+  claim order_of(power(base, factor), prime)
+    == if divides(factor, order) { order / factor } else { order }
+
+  big.power_is_nonnegative(base, factor)
+  found = order_of(power(base, factor), prime)
+  expected = if divides(factor, order) { order / factor } else { order }
+  if found > 0 {
+    exponents_multiply(base, factor, found)
+    ones_repeat(base, factor * found, prime)
+    primes.cancel_prime(order, factor, found)
+    primes.divisor_is_at_most(expected, found)
+  }
+
+  if order > 0 {
+    if divides(factor, order) { primes.divisor_is_at_most(factor, order) }
+    exponents_multiply(base, factor, expected)
+    one_stays_one(base, order, factor, prime)
+    prove is_one(power(base, factor), expected, prime)
+    ones_repeat(power(base, factor), expected, prime)
+    primes.divisor_is_at_most(found, expected)
+  }
+}
+
+// A multiple of an exponent has no more of a prime than it does, unless the prime divides `times`.
+pub proof fn multiplicity_stays(base: Int, exponent: Int, times: Int, prime: Int) {
+  require is_prime(prime), is_one(base, exponent, prime), power(base, exponent) > 1
+  require exponent >= 0, times >= 1
+
+  spec (low, high) = (power(base, exponent) - 1, power(base, exponent * times) - 1)
+  claim multiplicity(prime, high) >= multiplicity(prime, low)
+  claim divides(prime, times) or multiplicity(prime, high) == multiplicity(prime, low)
+
+  x = power(base, exponent)
+  exponents_multiply(base, exponent, times)
+  geometric_series(x, times)
+  sum_of_ones(x, times, prime)
+  primes.divides_sum(prime, sum_of_powers(x, times) - times, times)
+  primes.multiplicities_add(prime, x - 1, sum_of_powers(x, times))
+}
+
+proof fn sum_of_ones(x: Int, count: Int, modulus: Int) {
+  require divides(modulus, x - 1), count >= 0, x >= 1
+  claim divides(modulus, sum_of_powers(x, count) - count) and sum_of_powers(x, count) >= count
+
+  if count > 0 {
+    sum_of_ones(x, count - 1, modulus)
+    shorter = sum_of_powers(x, count - 1)
+    primes.divides_multiple(modulus, x - 1, shorter)
+    primes.divides_sum(modulus, (x - 1) * shorter, shorter - (count - 1))
+  }
 }
 
 // The only square roots of 1 are 1 and -1.

@@ -137,3 +137,116 @@ pub proof fn without_factor(n: Int, factor: Int) {
 
   cofactor_divides(factor, n)
 }
+
+pub proof fn cancel_prime(divisor: Int, prime: Int, n: Int) {
+  require is_prime(prime), divides(divisor, prime * n)
+  claim divides(if divides(prime, divisor) { divisor / prime } else { divisor }, n)
+
+  times = prime * n / divisor
+  if divides(prime, divisor) {
+    divisor_is_at_most(prime, divisor)
+    prove prime * n == prime * (times * (divisor / prime))
+    multiple_is_divisible(divisor / prime, times, n)
+  } else {
+    multiple_is_divisible(prime, n, divisor * times)
+    prime_divides_product(prime, divisor, times)
+    prove prime * n == prime * (times / prime * divisor)
+    multiple_is_divisible(divisor, times / prime, n)
+  }
+}
+
+// How many times a prime divides n.
+pub spec fn multiplicity(prime: Int, n: Int) -> Int {
+  opaque
+
+  decreases n
+  claim result >= 0
+  claim if prime > 1 and n > 0 { (result > 0) == divides(prime, n) }
+
+  if prime > 1 and n > 0 and divides(prime, n) { multiplicity(prime, n / prime) + 1 } else { 0 }
+}
+
+pub proof fn multiplicities_add(prime: Int, a: Int, b: Int) {
+  require is_prime(prime), a > 0, b > 0
+  decreases a + b
+  claim multiplicity(prime, a * b) == multiplicity(prime, a) + multiplicity(prime, b)
+
+  prime_divides_product(prime, a, b)
+  unfold multiplicity(prime, a * b)
+  if divides(prime, a) {
+    divisor_is_at_most(prime, a)
+    unfold multiplicity(prime, a)
+    multiple_is_divisible(prime, a / prime * b, a * b)
+    multiplicities_add(prime, a / prime, b)
+  } else if divides(prime, b) {
+    divisor_is_at_most(prime, b)
+    unfold multiplicity(prime, b)
+    multiple_is_divisible(prime, a * (b / prime), a * b)
+    multiplicities_add(prime, a, b / prime)
+  }
+}
+
+pub proof fn cancel(a: Int, b: Int, factor: Int) {
+  require factor > 0, a * factor == b * factor
+  claim a == b
+}
+
+pub proof fn other_prime_is_ignored(prime: Int, other: Int, n: Int) {
+  require is_prime(prime), is_prime(other), prime != other
+  claim divides(prime, other * n) == divides(prime, n)
+
+  prime_divides_product(prime, other, n)
+  if divides(prime, other) { divisor_of_prime(prime, other) }
+}
+
+pub proof fn least_prime_of_rest(factor: Int, rest: Int) {
+  require is_prime(factor), rest >= 1, least_prime(factor * rest) != factor
+  claim rest > 1 and least_prime(rest) == least_prime(factor * rest)
+
+  least_prime_is_prime(factor * rest)
+  other_prime_is_ignored(least_prime(factor * rest), factor, rest)
+  divides_multiple(least_prime(rest), rest, factor)
+}
+
+pub proof fn divisors_by_prime(divisor: Int, prime: Int, n: Int) {
+  require is_prime(prime), divisor > 0
+  claim divides(divisor, prime * n)
+    == divides(if divides(prime, divisor) { divisor / prime } else { divisor }, n)
+
+  if divides(divisor, prime * n) {
+    cancel_prime(divisor, prime, n)
+  } else if divides(prime, divisor) and divides(divisor / prime, n) {
+    multiple_is_divisible(divisor, n / (divisor / prime), prime * n)
+  } else if divides(divisor, n) {
+    divides_multiple(divisor, n, prime)
+  }
+}
+
+pub proof fn divides_by_multiplicities(divisor: Int, n: Int) {
+  require divisor > 0, n > 0
+  require every prime in 2..=divisor {
+    if is_prime(prime) { multiplicity(prime, divisor) <= multiplicity(prime, n) }
+  }
+
+  decreases divisor
+  claim divides(divisor, n)
+
+  if divisor > 1 {
+    least = least_prime(divisor)
+    least_prime_is_prime(divisor)
+    prove multiplicity(least, divisor) > 0 and divides(least, n)
+    divisor_is_at_most(least, divisor)
+    divisor_is_at_most(least, n)
+    prove every prime in 2..=divisor / least {
+      if is_prime(prime) {
+        multiplicity(prime, divisor / least) <= multiplicity(prime, n / least)
+      }
+    } by {
+      multiplicities_add(prime, divisor / least, least)
+      multiplicities_add(prime, n / least, least)
+    }
+
+    divides_by_multiplicities(divisor / least, n / least)
+    divisors_by_prime(divisor, least, n / least)
+  }
+}

@@ -1,0 +1,327 @@
+// Which primes divide a piece, and why the pieces multiply to the number.
+part of cyclotomic
+
+// The code works out Φorder(x) as a fraction of powers of x less 1. This is its top, or its bottom.
+spec fn side(x: Int, order: Int, is_top: Bool) -> Int {
+  opaque
+
+  decreases order
+
+  if order <= 1 {
+    return if is_top { x - 1 } else { 1 }
+  }
+
+  prime = least_prime(order)
+  rest = order / prime
+  side(power(x, prime), rest, is_top)
+    * if divides(prime, rest) { 1 } else { side(x, rest, not is_top) }
+}
+
+spec fn quotient(x: Int, order: Int) -> Int {
+  opaque
+
+  side(x, order, true) / max(side(x, order, false), 1)
+}
+
+proof fn powers_grow(x: Int, exponent: Int) {
+  require x > 1, exponent >= 1
+  claim power(x, exponent) > 1
+
+  if exponent > 1 { powers_grow(x, exponent - 1) }
+}
+
+proof fn side_is_positive(x: Int, order: Int, is_top: Bool) {
+  require x > 1
+  decreases order
+  claim side(x, order, is_top) > 0
+
+  unfold side(x, order, is_top)
+  if order > 1 {
+    prime = least_prime(order)
+    powers_grow(x, prime)
+    side_is_positive(power(x, prime), order / prime, is_top)
+    side_is_positive(x, order / prime, not is_top)
+  }
+}
+
+// How many times a prime divides Φorder(x).
+spec fn times_in_piece(prime: Int, x: Int, order: Int) -> Int {
+  multiplicity(prime, side(x, order, true)) - multiplicity(prime, side(x, order, false))
+}
+
+proof fn times_in_smaller_pieces(prime: Int, x: Int, order: Int) {
+  require is_prime(prime), x > 1, order > 1
+
+  spec factor = least_prime(order)
+  spec rest = order / factor
+  claim times_in_piece(prime, x, order)
+    == times_in_piece(prime, power(x, factor), rest)
+      - if divides(factor, rest) { 0 } else { times_in_piece(prime, x, rest) }
+
+  raised = power(x, factor)
+  powers_grow(x, factor)
+  unfold side(x, order, true)
+  unfold side(x, order, false)
+  side_is_positive(raised, rest, true)
+  side_is_positive(raised, rest, false)
+  side_is_positive(x, rest, true)
+  side_is_positive(x, rest, false)
+  primes.multiplicities_add(prime, side(raised, rest, true), side(x, rest, false))
+  primes.multiplicities_add(prime, side(raised, rest, false), side(x, rest, true))
+}
+
+// A prime that doesn't divide the order is only in the piece for the base's own order modulo it.
+proof fn times_by_order(prime: Int, x: Int, order: Int) {
+  require is_prime(prime), x > 1, order >= 1, not divides(prime, order)
+  decreases order
+  claim times_in_piece(prime, x, order)
+    == if order_of(x, prime) == order { multiplicity(prime, power(x, order) - 1) } else { 0 }
+
+  if order == 1 {
+    unfold side(x, order, true)
+    unfold side(x, order, false)
+    orders.ones_repeat(x, 1, prime)
+  } else {
+    factor = least_prime(order)
+    rest = order / factor
+    primes.least_prime_is_prime(order)
+    primes.divisor_is_at_most(factor, order)
+    primes.prime_divides_product(prime, rest, factor)
+    powers_grow(x, factor)
+    times_in_smaller_pieces(prime, x, order)
+    times_by_order(prime, power(x, factor), rest)
+    times_by_order(prime, x, rest)
+    orders.order_of_power(x, factor, prime)
+    orders.exponents_multiply(x, factor, rest)
+    prove (order_of(power(x, factor), prime) == rest)
+      == (order_of(x, prime) == order or (order_of(x, prime) == rest and not divides(factor, rest)))
+    if order_of(x, prime) == rest {
+      powers_grow(x, rest)
+      orders.multiplicity_stays(x, rest, factor, prime)
+    }
+  }
+}
+
+// The step from a smaller order works for any prime, and not just for the least.
+proof fn times_for_any_factor(prime: Int, x: Int, factor: Int, rest: Int) {
+  require is_prime(prime), is_prime(factor), x > 1, rest >= 1
+  decreases rest
+  claim times_in_piece(prime, x, factor * rest)
+    == times_in_piece(prime, power(x, factor), rest)
+      - if divides(factor, rest) { 0 } else { times_in_piece(prime, x, rest) }
+
+  order = factor * rest
+  least = least_prime(order)
+  primes.least_prime_is_prime(order)
+  primes.multiple_is_divisible(factor, rest, order)
+  times_in_smaller_pieces(prime, x, order)
+  if least != factor {
+    primes.least_prime_of_rest(factor, rest)
+    inner = rest / least
+    primes.divisor_is_at_most(least, rest)
+    primes.multiple_is_divisible(least, factor * inner, order)
+    powers_grow(x, factor)
+    powers_grow(x, least)
+    times_for_any_factor(prime, power(x, least), factor, inner)
+    times_for_any_factor(prime, x, factor, inner)
+    times_in_smaller_pieces(prime, power(x, factor), rest)
+    times_in_smaller_pieces(prime, x, rest)
+    orders.exponents_multiply(x, least, factor)
+    orders.exponents_multiply(x, factor, least)
+    primes.other_prime_is_ignored(least, factor, inner)
+    primes.other_prime_is_ignored(factor, least, inner)
+  }
+}
+
+proof fn times_are_not_negative(prime: Int, x: Int, order: Int) {
+  require is_prime(prime), x > 1, order >= 1
+  decreases order
+  claim times_in_piece(prime, x, order) >= 0
+
+  if divides(prime, order) {
+    rest = order / prime
+    primes.divisor_is_at_most(prime, order)
+    powers_grow(x, prime)
+    times_for_any_factor(prime, x, prime, rest)
+    times_are_not_negative(prime, power(x, prime), rest)
+    if not divides(prime, rest) {
+      times_by_order(prime, x, rest)
+      times_by_order(prime, power(x, prime), rest)
+      orders.order_of_power(x, prime, prime)
+      orders.exponents_multiply(x, prime, rest)
+      powers_grow(x, rest)
+      if order_of(x, prime) == rest { orders.multiplicity_stays(x, rest, prime, prime) }
+    }
+  } else {
+    times_by_order(prime, x, order)
+  }
+}
+
+proof fn quotient_is_whole(x: Int, order: Int) {
+  require x > 1, order >= 1
+  claim quotient(x, order) > 0
+    and quotient(x, order) * side(x, order, false) == side(x, order, true)
+
+  (top, bottom) = (side(x, order, true), side(x, order, false))
+  side_is_positive(x, order, true)
+  side_is_positive(x, order, false)
+  prove every prime in 2..=bottom {
+    if is_prime(prime) { multiplicity(prime, bottom) <= multiplicity(prime, top) }
+  } by {
+    times_are_not_negative(prime, x, order)
+  }
+
+  primes.divides_by_multiplicities(bottom, top)
+  primes.divisor_is_at_most(bottom, top)
+  unfold quotient(x, order)
+}
+
+proof fn quotient_step(x: Int, order: Int) {
+  require x > 1, order >= 1
+  claim if order == 1 { quotient(x, order) == x - 1 }
+  claim if order > 1 {
+    prime = least_prime(order)
+    rest = order / prime
+    lower = if divides(prime, rest) { 1 } else { quotient(x, rest) }
+    lower > 0
+      and quotient(power(x, prime), rest) == quotient(x, order) * lower
+      and divides(lower, quotient(power(x, prime), rest))
+      and quotient(power(x, prime), rest) / lower == quotient(x, order)
+  }
+
+  unfold side(x, order, true)
+  unfold side(x, order, false)
+  quotient_is_whole(x, order)
+  if order > 1 {
+    prime = least_prime(order)
+    (rest, raised) = (order / prime, power(x, prime))
+    primes.divisor_is_at_most(prime, order)
+    powers_grow(x, prime)
+    quotient_is_whole(raised, rest)
+    quotient_is_whole(x, rest)
+    side_is_positive(raised, rest, false)
+    side_is_positive(x, rest, false)
+    if divides(prime, rest) {
+      primes.cancel(quotient(raised, rest), quotient(x, order), side(raised, rest, false))
+    } else {
+      bottoms = side(raised, rest, false) * side(x, rest, false)
+      primes.cancel(quotient(raised, rest), quotient(x, order) * quotient(x, rest), bottoms)
+      primes.multiple_is_divisible(quotient(x, rest), quotient(x, order), quotient(raised, rest))
+    }
+  }
+}
+
+// The product of the quotients for the divisors of n up to `last`, without the multiples of `skip`.
+spec fn quotient_product(x: Int, n: Int, skip: Int, last: Int) -> Int {
+  decreases last
+
+  if last < 1 { return 1 }
+  is_counted = divides(last, n) and not divides(skip, last)
+  quotient_product(x, n, skip, last - 1) * if is_counted { quotient(x, last) } else { 1 }
+}
+
+proof fn quotient_product_ends(x: Int, n: Int, skip: Int, last: Int) {
+  require x > 1, n >= 1
+  decreases last
+  claim quotient_product(x, n, skip, last) > 0
+  claim if last >= n {
+    quotient_product(x, n, skip, last) == quotient_product(x, n, skip, n)
+  }
+
+  if last >= 1 {
+    quotient_product_ends(x, n, skip, last - 1)
+    quotient_is_whole(x, last)
+  }
+}
+
+// With p the least prime of n, each divisor of n is a divisor of n/p, or p times one.
+proof fn quotient_product_step(x: Int, n: Int, last: Int) {
+  require x > 1, n > 1, last >= 0
+  decreases last
+
+  spec prime = least_prime(n)
+  spec rest = n / prime
+  claim quotient_product(x, n, 0, last) * quotient_product(x, rest, prime, last / prime)
+    == quotient_product(x, rest, prime, last)
+      * quotient_product(power(x, prime), rest, 0, last / prime)
+
+  if last > 0 {
+    quotient_product_step(x, n, last - 1)
+    primes.least_prime_is_prime(n)
+    primes.divisor_is_at_most(prime, n)
+    primes.divisors_by_prime(last, prime, rest)
+    if divides(prime, last) {
+      inner = last / prime
+      primes.divisor_is_at_most(prime, last)
+      big.division_is_unique(last - 1, prime, inner - 1, prime - 1)
+      if divides(last, n) {
+        primes.divides_in_turn(least_prime(last), last, n)
+        prove least_prime(last) == prime
+        quotient_step(x, last)
+      }
+    } else {
+      big.division_is_unique(last - 1, prime, last / prime, last % prime - 1)
+    }
+  }
+}
+
+proof fn quotients_multiply_to_power(x: Int, n: Int) {
+  require x > 1, n >= 1
+  decreases n
+  claim quotient_product(x, n, 0, n) == power(x, n) - 1
+
+  if n == 1 {
+    quotient_step(x, 1)
+  } else {
+    prime = least_prime(n)
+    rest = n / prime
+    primes.divisor_is_at_most(prime, n)
+    powers_grow(x, prime)
+    quotients_multiply_to_power(power(x, prime), rest)
+    orders.exponents_multiply(x, prime, rest)
+    quotient_product_step(x, n, n)
+    quotient_product_ends(x, rest, prime, n)
+    primes.cancel(
+      quotient_product(x, n, 0, n),
+      power(x, n) - 1,
+      quotient_product(x, rest, prime, n),
+    )
+  }
+}
+
+proof fn phi_product_is_of_quotients(x: Int, n: Int, last: Int) {
+  require x > 1, last >= 0
+  decreases last
+  claim phi_product(x, n, last) == quotient_product(x, n, 0, last)
+  claim if last >= 1 { phi(x, last) == quotient(x, last) }
+
+  if last >= 1 {
+    earlier = quotient_product(x, last, 0, last - 1)
+    phi_product_is_of_quotients(x, n, last - 1)
+    phi_product_is_of_quotients(x, last, last - 1)
+    quotients_multiply_to_power(x, last)
+    quotient_product_ends(x, last, 0, last - 1)
+    primes.multiple_is_divisible(earlier, quotient(x, last), power(x, last) - 1)
+    unfold phi(x, last)
+  }
+}
+
+proof fn phi_is_quotient(x: Int, order: Int) {
+  require x > 1, order >= 1
+  claim phi(x, order) == quotient(x, order)
+
+  phi_product_is_of_quotients(x, order, order)
+}
+
+// Apart from those of the order, a piece's primes are the ones for which the base has that order.
+pub proof fn primes_of_piece(x: Int, order: Int, prime: Int) {
+  require x > 1, order >= 1, is_prime(prime), not divides(prime, order)
+  claim divides(prime, phi(x, order)) == (order_of(x, prime) == order)
+
+  phi_is_quotient(x, order)
+  quotient_is_whole(x, order)
+  side_is_positive(x, order, false)
+  primes.multiplicities_add(prime, phi(x, order), side(x, order, false))
+  times_by_order(prime, x, order)
+  powers_grow(x, order)
+}
