@@ -36,19 +36,47 @@ spec fn phi_product(x: Int, n: Int, last: Int) -> Int {
   phi_product(x, n, last - 1) * if divides(last, n) { phi(x, last) } else { 1 }
 }
 
+pub spec fn product_of_pieces(list: [Piece]) -> Int {
+  last = list.last() else return 1
+  product_of_pieces(list[..list.size - 1]) * phi(last.base, last.order)
+}
+
 // Returns the number's pieces in rising order. A base that's itself a power is replaced by its
 // root, which gives more and smaller pieces.
 pub fn pieces(number: Number) -> List<Piece> {
+  claim product_of_pieces(result) == number.exact()
+  claim every piece in result { piece.base == result[0].base }
+
   (base, root_power) = word.smallest_root(number.base)
   n = root_power * number.exponent
-  found = match number.form {
-    :minus_one => word.divisors(n)
-    :plus_one => word.divisors(2 * n).filter(d => n % d != 0)  // b^n + 1 is (b^2n - 1)/(b^n - 1).
-    :repunit => word.divisors(n).filter(d => root_power % d != 0)
+  proof orders.exponents_multiply(base, root_power, number.exponent)
+  match number.form {
+    :minus_one => pieces_of_ratio(base, n, none)
+    :plus_one => {
+      proof plus_one_is_ratio(base, n)
+      pieces_of_ratio(base, 2 * n, n)
+    }
+    :repunit => {
+      proof primes.multiple_is_divisible(root_power, number.exponent, n)
+      pieces_of_ratio(base, n, root_power)
+    }
   }
-
-  found.map(order => Piece { base, order })
 }
+
+// Returns the pieces of (base^top - 1)/(base^bottom - 1), or with no bottom, of base^top - 1.
+fn pieces_of_ratio(base: Base, top: Int, bottom: Int?) -> List<Piece> {
+  proved require top >= 1
+  proved require if bottom is some(lower) { divides(lower, top) }
+  claim product_of_pieces(result) == (power(base, top) - 1) / bottom_value(base, bottom)
+  claim every piece in result { piece.base == base }
+
+  kept = word.divisors(top).filter(order => not is_left_out(order, bottom))
+  list = kept.map(order => Piece { base, order })
+  proof pieces_multiply_to_ratio(list, base, top, bottom)
+  list
+}
+
+fn is_left_out(order: Int, bottom: Int?) -> Bool { bottom is some(lower) and lower % order == 0 }
 
 pub fn Piece.value(self) -> Nat {
   claim result.value() == phi(@base, @order)

@@ -2,7 +2,7 @@
 import big { Nat }
 import parallel
 import ./candidates { Candidates }
-import ./cyclotomic { Piece }
+import ./cyclotomic { Piece, phi }
 import ./factors { Factors, product }
 import ./known
 import ./number { Number }
@@ -22,15 +22,20 @@ pub fn factor(number: Number, known_factors: [Nat], limit: u64) -> Tree {
     result.number == number and product_of_leaves(result.branches) == number.exact()
   }
 
+  // Each branch's leaves multiply to the cyclotomic value that it's named for.
+  claim if succeeds {
+    every branch in result.branches {
+      product(branch.factors.parts) == phi(branch.piece.base, branch.piece.order)
+    }
+  }
+
   // There's a tree if the known factors are all right, and otherwise there's none.
   claim succeeds == every given in known_factors { known.is_factor(given.value(), number.exact()) }
 
-  whole = number.value()
-  known.check(known_factors, whole)
+  known.check(known_factors, number.value())
 
   pieces = cyclotomic.pieces(number)
   values = parallel.map(pieces, piece => piece.value())
-  if multiply(values).compare(whole) != 0 { panic("algebra guarantees the product of the pieces") }
 
   factors =
     parallel.filled_by(pieces.size, at => first_factors(pieces[at], values[at], known_factors))
@@ -41,7 +46,7 @@ pub fn factor(number: Number, known_factors: [Nat], limit: u64) -> Tree {
     labels: found[at].labels,
   })
 
-  proof leaves_multiply_to_pieces(branches, values)
+  proof leaves_multiply_to_pieces(branches, pieces)
   Tree { number, limit, branches }
 }
 
@@ -50,23 +55,17 @@ spec fn product_of_leaves(branches: [Branch]) -> Int {
   product_of_leaves(branches[..branches.size - 1]) * product(last.factors.parts)
 }
 
-proof fn leaves_multiply_to_pieces(branches: [Branch], values: [Nat]) {
-  require branches.size == values.size
-  require every at, branch in branches { product(branch.factors.parts) == values[at].value() }
-  claim product_of_leaves(branches) == product(values)
-
-  if values.size > 0 {
-    leaves_multiply_to_pieces(branches[..values.size - 1], values[..values.size - 1])
+proof fn leaves_multiply_to_pieces(branches: [Branch], pieces: [Piece]) {
+  require branches.size == pieces.size
+  require every at, branch in branches {
+    product(branch.factors.parts) == phi(pieces[at].base, pieces[at].order)
   }
-}
 
-fn multiply(numbers: [Nat]) -> Nat {
-  claim result.value() == product(numbers)
+  claim product_of_leaves(branches) == cyclotomic.product_of_pieces(pieces)
 
-  var total = Nat.from_u64(1)
-  for next in numbers { total = total.mul(next) }
-
-  total
+  if pieces.size > 0 {
+    leaves_multiply_to_pieces(branches[..pieces.size - 1], pieces[..pieces.size - 1])
+  }
 }
 
 // Returns the factors that take no search.

@@ -99,12 +99,12 @@ pub fn divisors(n: Int) -> List<Int> {
 // Writes n as root^power, with the smallest root that there is.
 pub fn smallest_root(n: u64) -> (u64, Int) {
   require n >= 2
-  claim 1 <= result.1 < 64 and big.power(result.0, result.1) == n
+  claim result.0 >= 2 and 1 <= result.1 < 64 and big.power(result.0, result.1) == n
 
   for power in reverse 2..n.bit_width() {
     // A root is at most 2^32, so the float's error is far too small to change how it rounds.
     root = u64(F64(n).pow(1.0 / F64(power)).round().to_int() else panic("a root is small"))
-    if is_power(n, root, power) { return (root, power) }
+    if root >= 2 and is_power(n, root, power) { return (root, power) }
   }
 
   (n, 1)

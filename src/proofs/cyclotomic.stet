@@ -325,3 +325,72 @@ pub proof fn primes_of_piece(x: Int, order: Int, prime: Int) {
   times_by_order(prime, x, order)
   powers_grow(x, order)
 }
+
+spec fn bottom_value(x: Int, bottom: Int?) -> Int {
+  claim result >= 1
+
+  if bottom is some(lower) { max(power(x, lower) - 1, 1) } else { 1 }
+}
+
+proof fn plus_one_is_ratio(x: Int, n: Int) {
+  require x > 1, n >= 1
+  claim (power(x, 2 * n) - 1) / bottom_value(x, n) == power(x, n) + 1
+
+  powers_grow(x, n)
+  big.exponents_add(x, n, n)
+  primes.multiple_is_divisible(power(x, n) - 1, power(x, n) + 1, power(x, 2 * n) - 1)
+}
+
+spec fn is_kept(order: Int, top: Int, bottom: Int?) -> Bool {
+  divides(order, top) and not (bottom is some(lower) and divides(order, lower))
+}
+
+// Whether these are the ratio's pieces, up to the order `last`.
+spec fn lists_ratio(list: [Piece], x: Int, top: Int, bottom: Int?, last: Int) -> Bool {
+  (every piece in list {
+    piece.base == x and piece.order <= last and is_kept(piece.order, top, bottom)
+  })
+    and (every j in 0..list.size {
+      every i in 0..j { list[i].order < list[j].order }
+    })
+    and every order in 1..=last {
+      if is_kept(order, top, bottom) {
+        any piece in list { piece.order == order }
+      }
+    }
+}
+
+proof fn first_pieces_of_ratio(list: [Piece], x: Int, top: Int, bottom: Int?, last: Int) {
+  require last >= 0, lists_ratio(list, x, top, bottom, last)
+  require if bottom is some(lower) { divides(lower, top) }
+  decreases last
+  claim phi_product(x, top, last)
+    == product_of_pieces(list) * if bottom is some(lower) { phi_product(x, lower, last) } else { 1 }
+
+  if last > 0 {
+    if bottom is some(lower) and divides(last, lower) { primes.divides_in_turn(last, lower, top) }
+    if is_kept(last, top, bottom) {
+      prove list.size > 0 and list[list.size - 1].order == last
+      first_pieces_of_ratio(list[..list.size - 1], x, top, bottom, last - 1)
+    } else {
+      first_pieces_of_ratio(list, x, top, bottom, last - 1)
+    }
+  }
+}
+
+proof fn pieces_multiply_to_ratio(list: [Piece], x: Int, top: Int, bottom: Int?) {
+  require x > 1, top >= 1, lists_ratio(list, x, top, bottom, top)
+  require if bottom is some(lower) { divides(lower, top) }
+  claim product_of_pieces(list) == (power(x, top) - 1) / bottom_value(x, bottom)
+
+  first_pieces_of_ratio(list, x, top, bottom, top)
+  phi_product_is_of_quotients(x, top, top)
+  quotients_multiply_to_power(x, top)
+  if bottom is some(lower) {
+    powers_grow(x, lower)
+    phi_product_is_of_quotients(x, lower, top)
+    quotient_product_ends(x, lower, 0, top)
+    quotients_multiply_to_power(x, lower)
+    primes.multiple_is_divisible(power(x, lower) - 1, product_of_pieces(list), power(x, top) - 1)
+  }
+}
