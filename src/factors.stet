@@ -1,16 +1,48 @@
 // A number that's kept as a product, and split further as its divisors are found.
+part proofs/factors
+
 import big { Nat }
+import ./primes { divides, is_prime }
 
 pub type Factors {
   pub readonly whole: Nat,
-  pub readonly parts: List<Nat>,  // These are in rising order, with a repeated factor repeated.
+  pub readonly parts: List<Nat>,  // A repeated factor is repeated here.
 }
   claim product(@parts) == @whole.value()
-  claim every part in @parts { part.value() > 1 }
+  claim is_tidy(@parts)
 
 pub spec fn product(numbers: [Nat]) -> Int {
   last = numbers.last() else return 1
   product(numbers[..numbers.size - 1]) * last.value()
+}
+
+// Whether they're all above 1, and in rising order.
+pub spec fn is_tidy(parts: [Nat]) -> Bool {
+  every j in 0..parts.size {
+    parts[j].value() > 1 and every i in 0..j { parts[i].value() <= parts[j].value() }
+  }
+}
+
+// Whether n is the product of some of the parts, with each used at most once.
+pub spec fn is_product_of_some(n: Int, parts: [Nat]) -> Bool {
+  last = parts.last() else return n == 1
+  others = parts[..parts.size - 1]
+  is_product_of_some(n, others)
+    or (divides(last.value(), n) and is_product_of_some(n / last.value(), others))
+}
+
+// Whether the divisor is inside no larger part.
+pub spec fn is_apart(divisor: Int, parts: [Nat]) -> Bool {
+  every part in parts {
+    if divides(divisor, part.value()) { part.value() == divisor }
+  }
+}
+
+// Whether `finer` has lost nothing that `coarser` showed.
+pub spec fn is_finer(finer: [Nat], coarser: [Nat]) -> Bool {
+  keeps_products(finer, coarser) and every prime: u64 {
+    if is_prime(prime) and is_apart(prime, coarser) { is_apart(prime, finer) }
+  }
 }
 
 pub fn Factors.new(take whole: Nat) -> Factors {
@@ -24,23 +56,33 @@ pub fn Factors.new(take whole: Nat) -> Factors {
 pub fn Factors.divide_out(edit self, divisor: Nat) {
   require is_above_one(divisor)
   claim @whole == old @whole
+  claim is_apart(divisor.value(), @parts) and is_finer(@parts, old @parts)
 
   var parts = List<Nat>()
   for at, part in @parts {
-    invariant product(parts) == product(@parts[..at])
+    invariant product(parts) == product(@parts[..at]) and is_tidy(parts)
+    invariant is_apart(divisor.value(), parts) and are_inside(parts, @parts)
+    invariant keeps_products(parts, @parts[..at])
 
     var rest = copy part
+    proof keeps_with_item(parts, @parts[..at], part)
     while proper_quotient(rest, divisor) is some(quotient) {
       invariant product(parts) * rest.value() == product(@parts[..at]) * part.value()
-      invariant rest.value() > 1 and every done in parts { done.value() > 1 }
+      invariant rest.value() > 1 and divides(rest.value(), part.value()) and is_tidy(parts)
+      invariant is_apart(divisor.value(), parts) and are_inside(parts, @parts)
+      invariant keeps_products(parts + [rest], @parts[..at + 1])
 
+      spec before = parts
       insert_in_order(edit parts, divisor)
+      proof keeps_after_split(parts, before, divisor, quotient, rest)
+      proof primes.factors_divide(divisor.value(), quotient.value(), part.value())
       rest = quotient
     }
 
     insert_in_order(edit parts, rest)
   }
 
+  proof primes_stay_apart(parts, @parts)
   @parts = parts
 }
 
@@ -52,6 +94,8 @@ fn proper_quotient(n: Nat, divisor: Nat) -> Nat? {
     quotient.value() > 1 and quotient.value() * divisor.value() == n.value()
   }
 
+  claim if result is none and divides(divisor.value(), n.value()) { n.value() <= divisor.value() }
+
   division = try n.div_rem(divisor)
   if division.remainder.is_zero() and is_above_one(division.quotient) {
     division.quotient
@@ -61,19 +105,13 @@ fn proper_quotient(n: Nat, divisor: Nat) -> Nat? {
 }
 
 fn insert_in_order(edit parts: List<Nat>, take part: Nat) {
+  proved require is_tidy(parts) and part.value() > 1
   claim product(parts) == product(old parts) * (old part).value()
-  claim every each in parts { each == old part or (old parts).has(each) }
+  claim is_tidy(parts) and every each in parts { each == old part or (old parts).has(each) }
+  claim keeps_products(parts, old parts + [old part])
 
   at = parts.find_where(other => other.compare(part) > 0) else parts.size
   proof product_with_item(parts[..at], part, parts[at..])
+  proof keeps_after_insert(parts[..at], part, parts[at..])
   parts.insert(at, part)
-}
-
-proof fn product_with_item(before: [Nat], item: Nat, after: [Nat]) {
-  claim product(before + [item] + after) == product(before + after) * item.value()
-
-  if after.size > 0 {
-    shorter = after[..after.size - 1]
-    product_with_item(before, item, shorter)
-  }
 }

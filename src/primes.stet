@@ -250,3 +250,25 @@ pub proof fn divides_by_multiplicities(divisor: Int, n: Int) {
     divisors_by_prime(divisor, least, n / least)
   }
 }
+
+pub proof fn factors_divide(a: Int, b: Int, n: Int) {
+  require a > 0, b > 0, divides(a * b, n)
+  claim divides(a, n) and divides(b, n)
+
+  divides_by_each(n, a, b)
+  divides_by_each(n, b, a)
+}
+
+pub proof fn divides_by_each(n: Int, first: Int, second: Int) {
+  require first > 0, second > 0
+  claim divides(first * second, n) == (divides(first, n) and divides(second, n / first))
+  claim if divides(first * second, n) { n / first / second == n / (first * second) }
+
+  if divides(first * second, n) {
+    times = n / (first * second)
+    multiple_is_divisible(first, times * second, n)
+    multiple_is_divisible(second, times, n / first)
+  } else if divides(first, n) and divides(second, n / first) {
+    multiple_is_divisible(first * second, n / first / second, n)
+  }
+}

@@ -1,0 +1,130 @@
+// Why splitting a part loses nothing.
+part of factors
+
+proof fn product_with_item(before: [Nat], item: Nat, after: [Nat]) {
+  claim product(before + [item] + after) == product(before + after) * item.value()
+
+  if after.size > 0 {
+    shorter = after[..after.size - 1]
+    product_with_item(before, item, shorter)
+  }
+}
+
+// An Int in an `every` has only 64 bits, and this has any number.
+pub spec data Whole { value: Int }
+
+pub spec fn keeps_products(finer: [Nat], coarser: [Nat]) -> Bool {
+  every n: Whole {
+    if is_product_of_some(n.value, coarser) { is_product_of_some(n.value, finer) }
+  }
+}
+
+pub proof fn product_is_kept(n: Int, finer: [Nat], coarser: [Nat]) {
+  require keeps_products(finer, coarser)
+  claim if is_product_of_some(n, coarser) { is_product_of_some(n, finer) }
+
+  whole = Whole { value: n }
+  prove if is_product_of_some(whole.value, coarser) { is_product_of_some(whole.value, finer) }
+}
+
+proof fn with_last(n: Int, parts: [Nat], last: Nat) {
+  claim is_product_of_some(n, parts + [last])
+    == (is_product_of_some(n, parts)
+      or (divides(last.value(), n) and is_product_of_some(n / last.value(), parts)))
+}
+
+proof fn keeps_with_item(finer: [Nat], coarser: [Nat], item: Nat) {
+  require keeps_products(finer, coarser), item.value() > 0
+  claim keeps_products(finer + [item], coarser + [item])
+
+  prove every n: Whole {
+    if is_product_of_some(n.value, coarser + [item]) { is_product_of_some(n.value, finer + [item]) }
+  } by {
+    with_last(n.value, coarser, item)
+    with_last(n.value, finer, item)
+    product_is_kept(n.value / item.value(), finer, coarser)
+  }
+}
+
+// `after` is `before` with the divisor in it, and the quotient is still to come.
+proof fn keeps_after_split(after: [Nat], before: [Nat], divisor: Nat, quotient: Nat, both: Nat) {
+  require keeps_products(after, before + [divisor])
+  require divisor.value() * quotient.value() == both.value(), both.value() > 0
+  claim keeps_products(after + [quotient], before + [both])
+
+  keeps_with_item(after, before + [divisor], quotient)
+  prove every n: Whole {
+    if is_product_of_some(n.value, before + [both]) {
+      is_product_of_some(n.value, before + [divisor] + [quotient])
+    }
+  } by {
+    with_last(n.value, before, both)
+    with_last(n.value, before + [divisor], quotient)
+    with_last(n.value, before, divisor)
+    with_last(n.value / quotient.value(), before, divisor)
+    primes.divides_by_each(n.value, quotient.value(), divisor.value())
+  }
+}
+
+proof fn with_item_anywhere(n: Int, before: [Nat], item: Nat, after: [Nat]) {
+  decreases after.size
+  claim is_product_of_some(n, before + [item] + after)
+    == is_product_of_some(n, before + after + [item])
+
+  if after.last() is some(last) {
+    shorter = after[..after.size - 1]
+    others = before + shorter
+    prove before + [item] + after == before + [item] + shorter + [last]
+    prove before + after == others + [last]
+    with_last(n, before + [item] + shorter, last)
+    with_last(n, others + [last], item)
+    with_last(n, others, last)
+    with_last(n, others, item)
+    with_item_anywhere(n, before, item, shorter)
+    if last.value() > 0 {
+      with_item_anywhere(n / last.value(), before, item, shorter)
+      with_last(n / last.value(), others, item)
+    }
+
+    if item.value() > 0 { with_last(n / item.value(), others, last) }
+    if last.value() > 0 and item.value() > 0 {
+      primes.divides_by_each(n, item.value(), last.value())
+      primes.divides_by_each(n, last.value(), item.value())
+    }
+  }
+}
+
+proof fn keeps_after_insert(before: [Nat], item: Nat, after: [Nat]) {
+  claim keeps_products(before + [item] + after, before + after + [item])
+
+  prove every n: Whole {
+    is_product_of_some(n.value, before + [item] + after)
+      == is_product_of_some(n.value, before + after + [item])
+  } by {
+    with_item_anywhere(n.value, before, item, after)
+  }
+}
+
+spec fn are_inside(finer: [Nat], coarser: [Nat]) -> Bool {
+  every part in finer {
+    any larger in coarser { divides(part.value(), larger.value()) }
+  }
+}
+
+proof fn primes_stay_apart(finer: [Nat], coarser: [Nat]) {
+  require are_inside(finer, coarser)
+  claim every prime: u64 {
+    if is_prime(prime) and is_apart(prime, coarser) { is_apart(prime, finer) }
+  } by {
+    prove every part in finer {
+      if divides(prime, part.value()) { part.value() == prime }
+    } by {
+      prove every larger in coarser {
+        if divides(part.value(), larger.value()) { part.value() == prime }
+      } by {
+        primes.divides_in_turn(prime, part.value(), larger.value())
+        primes.divisor_of_prime(part.value(), prime)
+      }
+    }
+  }
+}
