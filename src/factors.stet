@@ -2,7 +2,9 @@
 part proofs/factors
 
 import big { Nat }
+import ./number { exact_quotient }
 import ./primes { divides, is_prime }
+import ./shares { share_out }
 
 pub type Factors {
   pub readonly whole: Nat,
@@ -86,6 +88,36 @@ pub fn Factors.divide_out(edit self, divisor: Nat) {
   @parts = parts
 }
 
+// Splits each part in two at most, so that some of them multiply to `divisor`.
+pub fn Factors.split_off(edit self, divisor: Nat) {
+  proved require divides(divisor.value(), @whole.value())
+  claim @whole == old @whole
+  claim is_product_of_some(divisor.value(), @parts) and is_finer(@parts, old @parts)
+
+  shares = share_out(divisor, @parts)
+  var parts = List<Nat>()
+  for at, part in @parts {
+    invariant product(parts) == product(@parts[..at]) and is_tidy(parts)
+    invariant are_inside(parts, @parts) and keeps_products(parts, @parts[..at])
+    invariant is_product_of_some(product(shares[..at]), parts)
+
+    share = shares[at]
+    rest = exact_quotient(part, share)
+    proof primes.cofactor_divides(share.value(), part.value())
+
+    spec before = parts
+    insert_in_order(edit parts, share)
+    spec middle = parts
+    insert_in_order(edit parts, rest)
+    proof keeps_with_item(before, @parts[..at], part)
+    proof keeps_after_split(middle, before, share, rest, part)
+    proof takes_first_of_two(product(shares[..at]), before, share, middle, rest, parts)
+  }
+
+  proof primes_stay_apart(parts, @parts)
+  @parts = parts
+}
+
 pub fn is_above_one(n: Nat) -> Bool { n.compare(Nat.from_u64(1)) > 0 }
 
 // Returns n / divisor, if that's a whole number above 1.
@@ -104,12 +136,14 @@ fn proper_quotient(n: Nat, divisor: Nat) -> Nat? {
   }
 }
 
-fn insert_in_order(edit parts: List<Nat>, take part: Nat) {
-  proved require is_tidy(parts) and part.value() > 1
-  claim product(parts) == product(old parts) * (old part).value()
-  claim is_tidy(parts) and every each in parts { each == old part or (old parts).has(each) }
-  claim keeps_products(parts, old parts + [old part])
+// A part of 1 is left out.
+fn insert_in_order(edit parts: List<Nat>, part: Nat) {
+  proved require is_tidy(parts) and part.value() > 0
+  claim product(parts) == product(old parts) * part.value()
+  claim is_tidy(parts) and every each in parts { each == part or (old parts).has(each) }
+  claim keeps_products(parts, old parts + [part])
 
+  if not is_above_one(part) { return }
   at = parts.find_where(other => other.compare(part) > 0) else parts.size
   proof product_with_item(parts[..at], part, parts[at..])
   proof keeps_after_insert(parts[..at], part, parts[at..])

@@ -1,7 +1,8 @@
 // Factors that the user already knows. One may be composite, or be spread over several pieces.
 import big { Nat }
-import ./factors { Factors, is_above_one }
+import ./factors { Factors, is_above_one, is_finer, is_product_of_some, products_are_kept }
 import ./number { exact_quotient }
+import ./primes { divides }
 
 // Says which of the known factors is wrong, and why.
 pub data Refusal { factor: Nat, reason: Reason }
@@ -24,13 +25,30 @@ pub fn check(known: [Nat], whole: Nat) {
   }
 }
 
-// Splits a piece's factors as far as the known ones allow. Two known factors that overlap, such as
+// Splits a piece's factors as far as its shares of the known ones allow. Two that overlap, such as
 // pq and qr, give more than either does alone.
-pub fn apply(known: [Nat], edit factors: Factors) {
-  claim factors.whole == old factors.whole
+pub fn apply(shares: [Nat], edit factors: Factors) {
+  proved require every share in shares { divides(share.value(), factors.whole.value()) }
+  claim factors.whole == old factors.whole and is_finer(factors.parts, old factors.parts)
+  claim every share in shares { is_product_of_some(share.value(), factors.parts) }
 
-  common = factors.parts.flat_map(part => known.map(factor => part.gcd(factor)))
-  for divisor in coprime_basis(factors.parts + common) { factors.divide_out(divisor) }
+  for at, share in shares {
+    invariant factors.whole == old factors.whole and is_finer(factors.parts, old factors.parts)
+    invariant every done in shares[..at] { is_product_of_some(done.value(), factors.parts) }
+
+    spec before = factors.parts
+    factors.split_off(share)
+    proof products_are_kept(shares[..at], factors.parts, before)
+  }
+
+  spec split = factors.parts
+  for divisor in coprime_basis(factors.parts) {
+    invariant factors.whole == old factors.whole and is_finer(factors.parts, split)
+
+    factors.divide_out(divisor)
+  }
+
+  proof products_are_kept(shares, factors.parts, split)
 }
 
 // Returns numbers above 1 that share no factor, and of which each given number is a product.

@@ -2,7 +2,7 @@ fn nats(numbers: [u64]) -> List<Nat> { numbers.map(n => Nat.from_u64(n)) }
 
 fn parts_after(whole: u64, known: [u64]) -> List<Nat> {
   var factors = Factors(Nat.from_u64(whole))
-  apply(nats(known), edit factors)
+  apply(nats(known.map(factor => factor.gcd(whole))), edit factors)
   factors.parts
 }
 

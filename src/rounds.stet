@@ -3,7 +3,7 @@
 import big { Nat }
 import parallel
 import ./candidates { Candidates }
-import ./factors { Factors }
+import ./factors { Factors, is_finer }
 import ./primality { Label, Multiple }
 import ./search
 
@@ -20,6 +20,7 @@ pub fn search_and_label(pieces: [Candidates], factors: [Factors], limit: u64) ->
   require factors.size == pieces.size
   claim result.size == factors.size
   claim every at in 0..factors.size { result[at].factors.whole == factors[at].whole }
+  claim every at in 0..factors.size { is_finer(result[at].factors.parts, factors[at].parts) }
 
   // The last pieces may take longer to label than to search. They go ahead by themselves, so that
   // they're labeled while the others are still being searched.
@@ -42,6 +43,7 @@ fn search_together(pieces: [Candidates], given: [Factors], limit: u64) -> List<L
   require given.size == pieces.size
   claim result.size == given.size
   claim every at in 0..given.size { result[at].factors.whole == given[at].whole }
+  claim every at in 0..given.size { is_finer(result[at].factors.parts, given[at].parts) }
 
   var factors = copy given
 

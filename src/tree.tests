@@ -2,7 +2,7 @@ import ./number { Base, Form }
 
 fn leaves(tree: Tree) -> List<Nat> { tree.branches.flat_map(branch => branch.factors.parts) }
 
-fn divides(divisor: u64, n: Nat) -> Bool {
+fn is_divisor(divisor: u64, n: Nat) -> Bool {
   n.div_rem(Nat.from_u64(divisor))?.remainder.is_zero() == true
 }
 
@@ -11,7 +11,7 @@ fn divides(divisor: u64, n: Nat) -> Bool {
 fn trial_division(whole: Nat, limit: u64) -> (List<u64>, Nat) {
   var primes = List<u64>(), rest = copy whole
   for divisor in u64(2)..=limit {
-    while divides(divisor, rest) {
+    while is_divisor(divisor, rest) {
       primes.push(divisor)
       rest = (rest.div_rem(Nat.from_u64(divisor)) else panic("it isn't zero")).quotient
     }
@@ -57,4 +57,12 @@ test "a prime that divides a piece twice is found twice" {
 test "the search stops once only primes are left, however high the limit" {
   tree = factor(Number { base: 10, exponent: 7, form: :repunit }, [], u64.max_value())
   expect leaves(tree) == [Nat.from_u64(239), Nat.from_u64(4649)]
+}
+
+test "a known factor is split off, even if a piece has its prime only as an exception" {
+  // Φ1(22) is 3 * 7, and Φ3(22) is 3 * 13^2. With a limit of 1, there's no search.
+  number = Number { base: 22, exponent: 3, form: :minus_one }
+  known_factor = Nat.from_u64(each(3 * 13, 9 * 13, 7 * 13))
+  expect leaves(factor(number, [known_factor], 1)).map(leaf => leaf.decimal())
+    == ["3", "7", "3", "13", "13"]
 }

@@ -128,3 +128,50 @@ proof fn primes_stay_apart(finer: [Nat], coarser: [Nat]) {
     }
   }
 }
+
+pub proof fn products_are_kept(numbers: [Nat], finer: [Nat], coarser: [Nat]) {
+  require keeps_products(finer, coarser)
+  claim every n in numbers {
+    if is_product_of_some(n.value(), coarser) { is_product_of_some(n.value(), finer) }
+  } by {
+    product_is_kept(n.value(), finer, coarser)
+  }
+}
+
+proof fn takes_first_of_two(
+  n: Int,
+  before: [Nat],
+  first: Nat,
+  middle: [Nat],
+  second: Nat,
+  after: [Nat],
+) {
+  require is_product_of_some(n, before), first.value() > 0
+  require keeps_products(middle, before + [first]), keeps_products(after, middle + [second])
+  claim is_product_of_some(n * first.value(), after)
+
+  both = n * first.value()
+  primes.multiple_is_divisible(first.value(), n, both)
+  with_last(both, before, first)
+  product_is_kept(both, middle, before + [first])
+  with_last(both, middle, second)
+  product_is_kept(both, after, middle + [second])
+}
+
+pub proof fn products_join(a: Int, first: [Nat], b: Int, second: [Nat]) {
+  require is_product_of_some(a, first), is_product_of_some(b, second)
+  decreases second.size
+  claim is_product_of_some(a * b, first + second)
+
+  if second.last() is some(last) {
+    others = second[..second.size - 1]
+    prove first + second == first + others + [last]
+    with_last(a * b, first + others, last)
+    if is_product_of_some(b, others) {
+      products_join(a, first, b, others)
+    } else {
+      products_join(a, first, b / last.value(), others)
+      primes.multiple_is_divisible(last.value(), a * (b / last.value()), a * b)
+    }
+  }
+}
