@@ -1,23 +1,52 @@
 // The form that a piece's prime factors have to take, and the equation that tests one.
-import big
-import ./cyclotomic { Order, Piece }
+import big { power }
+import ./cyclotomic { Order, Piece, phi }
 import ./number { Base }
+import ./orders
+import ./primes { divides, is_prime }
 import ./word
 
 // Candidate k is k * step + 1. Apart from its exceptional primes, every prime factor of the piece
 // is a candidate, and divides base^exponent + 1 if `is_plus`, or else base^exponent - 1.
 pub data Candidates { base: Base, exponent: Order, is_plus: Bool }
 
+// Whether n divides base^exponent + 1, or base^exponent - 1.
+pub spec fn Candidates.is_passed_by(self, n: Int) -> Bool {
+  divides(n, power(@base, @exponent) + if @is_plus { 1 } else { -1 })
+}
+
+// Whether n is one of the primes that the search has to find.
+pub spec fn Candidates.is_hit(self, n: Int) -> Bool {
+  is_prime(n) and n % (2 * @exponent) == 1 and @is_passed_by(n)
+}
+
 // By Fermat's little theorem, the order divides p - 1, and so does 2. If the order is even, half of
 // it gives a square root of 1 other than 1, which is -1.
 pub fn Candidates.new(piece: Piece) -> Candidates {
+  claim result.base == piece.base
+
+  // The shortcut misses none of the piece's primes.
+  claim every prime: u64 {
+    if is_prime(prime) and divides(prime, phi(piece.base, piece.order)) {
+      divides(prime, 2 * result.exponent) or result.is_hit(prime)
+    }
+  } by {
+    primes_are_candidates(piece, result, prime)
+  }
+
   is_plus = piece.order % 2 == 0
   exponent = if is_plus { piece.order / 2 } else { piece.order }
   Candidates { base: piece.base, exponent, is_plus }
 }
 
 // Returns the primes that may divide the piece without being candidates.
-pub fn Candidates.exceptional_primes(self) -> List<Int> { word.prime_factors(Int(@step())) }
+pub fn Candidates.exceptional_primes(self) -> List<Int> {
+  claim every prime: u64 {
+    if is_prime(prime) and divides(prime, 2 * @exponent) { result.has(Int(prime)) }
+  }
+
+  word.prime_factors(Int(@step()))
+}
 
 pub fn Candidates.step(self) -> u64 { 2 * u64(@exponent) }
 
@@ -33,15 +62,71 @@ pub fn Candidates.end(self, limit: u64) -> u64 {
 // For a prime factor p, base^((p - 1)/2) is (base^exponent)^k, so its Jacobi symbol (base/p) is
 // known. For base 2 and an odd order, this is the rule that p is 1 or 7 modulo 8.
 pub fn Candidates.symbol(self, candidate: u64) -> Int {
+  claim if @is_hit(candidate) { result == orders.symbol(@base, candidate) } by {
+    hits_have_a_symbol(self, candidate)
+  }
+
   if @is_plus and candidate / @step() % 2 == 1 { -1 } else { 1 }
 }
 
 // Tests one candidate, without touching the long number.
 pub fn Candidates.passes(self, candidate: u64) -> Bool {
   require candidate > 1
-  claim result == ((big.power(@base, @exponent) + if @is_plus { 1 } else { -1 }) % candidate == 0)
+  claim result == @is_passed_by(candidate)
 
   word.pow_mod(@base, u64(@exponent), candidate) == if @is_plus { candidate - 1 } else { 1 }
+}
+
+proof fn primes_are_candidates(piece: Piece, candidates: Candidates, prime: Int) {
+  require candidates.base == piece.base, candidates.is_plus == (piece.order % 2 == 0)
+  require piece.order == candidates.exponent * if candidates.is_plus { 2 } else { 1 }
+  require is_prime(prime), divides(prime, phi(piece.base, piece.order))
+  claim divides(prime, 2 * candidates.exponent) or candidates.is_hit(prime)
+
+  (base, exponent) = (piece.base, candidates.exponent)
+  primes.prime_divides_product(prime, 2, exponent)
+  if not divides(prime, 2 * exponent) {
+    cyclotomic.primes_of_piece(base, piece.order, prime)
+    orders.order_divides_prime_less_one(base, prime)
+    if divides(2, prime) { primes.divisor_of_prime(2, prime) }
+    if candidates.is_plus {
+      big.exponents_add(base, exponent, exponent)
+      orders.root_of_one(power(base, exponent), prime)
+    } else {
+      primes.two_is_prime()
+      primes.divisors_by_prime(exponent, 2, (prime - 1) / 2)
+      primes.divides_by_each(prime - 1, 2, exponent)
+    }
+
+    prove divides(2 * exponent, prime - 1)
+    orders.one_by_remainder(prime, 2 * exponent)
+  }
+}
+
+pub proof fn hits_have_a_symbol(candidates: Candidates, prime: Int) {
+  require candidates.is_hit(prime)
+
+  spec times = prime / (2 * candidates.exponent)
+  claim orders.symbol(candidates.base, prime)
+    == if candidates.is_plus and times % 2 == 1 { -1 } else { 1 }
+  claim not divides(prime, candidates.base)
+
+  (base, exponent) = (candidates.base, candidates.exponent)
+  prove (prime - 1) / 2 == exponent * times and prime > 2
+  if candidates.is_plus {
+    orders.powers_of_minus_one(base, exponent, times, prime)
+    primes.divides_sum(prime, power(base, exponent) + 1, -1)
+    if times % 2 == 1 {
+      primes.divides_sum(prime, power(base, exponent * times) + 1, -2)
+    }
+
+    if divides(prime, base) {
+      primes.divides_multiple(prime, base, power(base, exponent - 1))
+    }
+  } else {
+    orders.one_stays_one(base, exponent, times, prime)
+    if divides(prime, base) { orders.never_one(base, exponent, prime) }
+  }
 }
 
 // The repunit of 7 ones is 239 * 4649.

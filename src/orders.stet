@@ -50,6 +50,24 @@ pub proof fn one_cancels(base: Int, m: Int, n: Int, target: Int, modulus: Int) {
   primes.divides_sum(modulus, (power(base, m) - 1) * power(base, n), power(base, n) - target)
 }
 
+// -1 to an odd power is -1, and to an even one is 1.
+pub proof fn powers_of_minus_one(base: Int, exponent: Int, times: Int, modulus: Int) {
+  require divides(modulus, power(base, exponent) + 1), exponent >= 0, times >= 0
+  claim divides(modulus, power(base, exponent * times) + if times % 2 == 1 { 1 } else { -1 })
+
+  x = power(base, exponent)
+  big.exponents_add(base, exponent, exponent)
+  primes.divides_multiple(modulus, x + 1, x - 1)
+  one_stays_one(base, 2 * exponent, times / 2, modulus)
+  one_cancels(base, 2 * exponent * (times / 2), exponent, -1, modulus)
+}
+
+// The Legendre symbol, by Euler's criterion, for an odd prime that doesn't divide the base. It's 1
+// if the base is a square modulo the prime, and otherwise -1.
+pub spec fn symbol(base: Int, prime: Int) -> Int {
+  if is_one(base, (prime - 1) / 2, prime) { 1 } else { -1 }
+}
+
 // The first power of the base that's 1, or 0 if there's none.
 pub spec fn order_of(base: Int, prime: Int) -> Int {
   opaque

@@ -54,6 +54,12 @@ pub proof fn divisor_of_prime(divisor: Int, prime: Int) {
   unfold is_prime(prime)
 }
 
+pub proof fn two_is_prime() {
+  claim is_prime(2)
+
+  unfold is_prime(2)
+}
+
 // Euclid's lemma.
 pub proof fn prime_divides_product(prime: Int, a: Int, b: Int) {
   require is_prime(prime), a >= 0
