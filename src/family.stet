@@ -2,23 +2,42 @@
 //
 // If one piece's step is a multiple of another's, all its candidates are the other's too. A power
 // to a common multiple of their orders then tests both, for little more than either costs.
+import big
 import ./candidates { Candidates }
+import ./orders
+import ./primes { divides }
+import ./word { common_multiple }
 
 // A piece with a step this many times the host's has too few candidates to be worth sharing.
 const largest_ratio: u64 = 24
 
 // The first member is the host, whose step divides all the others'. Which members have a candidate,
 // and which Jacobi symbol each needs it to have, depends on it modulo `period`.
-pub type Family { members: List<Candidates>, pub readonly period: u64 } where members.size > 0
+pub type Family { pub readonly members: List<Candidates>, pub readonly period: u64 }
+  where members.size > 0
+  claim @period > 0
+  claim every member in @members {
+    member.base == @members[0].base
+      and divides(2 * @members[0].exponent, 2 * member.exponent)
+      and divides(4 * member.exponent, @period)
+  }
 
 // Sorts pieces into families. A piece doesn't join one if that would make its period too long.
 pub fn gather(pieces: [Candidates], longest_period: u64) -> List<Family> {
+  claim every piece in pieces {
+    any family in result { family.members.has(piece) }
+  }
+
   var families = List<Family>()
-  for piece in pieces.sorted_by(piece => piece.step()) {
+  sorted = pieces.sorted_by(piece => piece.step())
+  for index, piece in sorted {
+    invariant every done in sorted[..index] {
+      any family in families { family.members.has(done) }
+    }
+
     period = common_multiple(2 * piece.step(), 8)
     if families.find_where(family => family.has_room(piece, longest_period)) is some(at) {
-      families[at].members.push(piece)
-      families[at].period = common_multiple(families[at].period, period)
+      families[at].add(piece, period)
     } else {
       families.push(Family { members: [piece], period })
     }
@@ -29,9 +48,31 @@ pub fn gather(pieces: [Candidates], longest_period: u64) -> List<Family> {
 
 fn Family.has_room(self, piece: Candidates, longest_period: u64) -> Bool {
   step = @host().step()
-  piece.step() % step == 0
+  piece.base == @host().base
+    and piece.step() % step == 0
     and piece.step() / step <= largest_ratio
     and common_multiple(@period, 2 * piece.step()) <= longest_period
+}
+
+fn Family.add(edit self, piece: Candidates, period: u64) {
+  proved require piece.base == @members[0].base
+    and divides(2 * @members[0].exponent, 2 * piece.exponent)
+  proved require divides(4 * piece.exponent, period)
+  claim @members == old @members + [piece]
+
+  longer = common_multiple(@period, period)
+  prove every member in @members { divides(4 * member.exponent, longer) } by {
+    primes.divides_in_turn(4 * member.exponent, @period, longer)
+  }
+
+  proof primes.divides_in_turn(4 * piece.exponent, period, longer)
+  @members.push(piece)
+  @period = longer
+}
+
+// Whether the prime is a hit for some member.
+pub spec fn Family.is_hit(self, prime: Int) -> Bool {
+  any member in @members { member.is_hit(prime) }
 }
 
 pub fn Family.host(self) -> Candidates { @members[0] }
@@ -39,14 +80,55 @@ pub fn Family.host(self) -> Candidates { @members[0] }
 // Returns one test for all the members that this candidate may divide, given its symbol if that's
 // known.
 pub fn Family.test_for(self, candidate: u64, symbol: Int?) -> Candidates? {
+  // The answer serves every candidate that's the same as this one modulo the period.
+  claim every prime: u64 {
+    if @is_hit(prime)
+        and divides(@period, prime - candidate)
+        and (symbol is none or symbol == some(orders.symbol(@members[0].base, prime))) {
+      result is some(test) and test.is_passed_by(prime)
+    }
+  }
+
   var shared: Candidates? = none
-  for member in @members {
+  for at, member in @members {
+    invariant if shared is some(test) { test.base == @members[0].base }
+    invariant every prime: u64 {
+      if (any done in @members[..at] { done.is_hit(prime) })
+          and divides(@period, prime - candidate)
+          and (symbol is none or symbol == some(orders.symbol(@members[0].base, prime))) {
+        shared is some(test) and test.is_passed_by(prime)
+      }
+    }
+
+    proof hits_repeat(member, candidate, @period)
     if candidate % member.step() != 1 { continue }
     if symbol is some(known) and known != member.symbol(candidate) { continue }
     shared = if shared is some(others) { either(others, member) } else { member }
   }
 
   shared
+}
+
+proof fn hits_repeat(member: Candidates, candidate: Int, period: Int) {
+  require divides(4 * member.exponent, period), candidate >= 0
+
+  spec step = 2 * member.exponent
+  claim every prime: u64 {
+    if member.is_hit(prime) and divides(period, prime - candidate) {
+      candidate % step == 1
+        and orders.symbol(member.base, prime)
+          == if member.is_plus and candidate / step % 2 == 1 { -1 } else { 1 }
+    }
+  } by {
+    candidates.hits_have_a_symbol(member, prime)
+    primes.divides_in_turn(2 * step, period, prime - candidate)
+    big.division_is_unique(
+      candidate,
+      step,
+      prime / step - 2 * ((prime - candidate) / (2 * step)),
+      1,
+    )
+  }
 }
 
 // Returns every test that test_for can.
@@ -64,13 +146,45 @@ pub fn Family.tests(self) -> Set<Candidates> {
 
 // Returns a test that's passed by whatever passes either of these. -1 to an odd power is still -1.
 fn either(a: Candidates, b: Candidates) -> Candidates {
-  is_plus = a.is_plus and b.is_plus and a.exponent.trailing_zeros() == b.exponent.trailing_zeros()
-  order = common_multiple(order_of(a), order_of(b))
-  Candidates { base: a.base, exponent: Int(if is_plus { order / 2 } else { order }), is_plus }
+  proved require a.base == b.base
+  claim result.base == a.base
+  claim every n: u64 {
+    if a.is_passed_by(n) or b.is_passed_by(n) { result.is_passed_by(n) }
+  } by {
+    passes_multiple(a, result, n)
+    passes_multiple(b, result, n)
+  }
+
+  exponent = Int(common_multiple(u64(a.exponent), u64(b.exponent)))
+  if gives_minus_one(a, exponent) and gives_minus_one(b, exponent) {
+    return Candidates { base: a.base, exponent, is_plus: true }
+  }
+
+  is_doubled = gives_minus_one(a, exponent) or gives_minus_one(b, exponent)
+  proof primes.multiple_is_divisible(a.exponent, 2 * (exponent / a.exponent), 2 * exponent)
+  proof primes.multiple_is_divisible(b.exponent, 2 * (exponent / b.exponent), 2 * exponent)
+  Candidates {
+    base: a.base,
+    exponent: if is_doubled { 2 * exponent } else { exponent },
+    is_plus: false,
+  }
 }
 
-fn order_of(test: Candidates) -> u64 {
-  u64(if test.is_plus { 2 * test.exponent } else { test.exponent })
+// Whether base^multiple is -1 for whatever passes this test. Otherwise it's 1.
+fn gives_minus_one(test: Candidates, multiple: Int) -> Bool {
+  test.is_plus and multiple / test.exponent % 2 == 1
 }
 
-fn common_multiple(a: u64, b: u64) -> u64 { a / a.gcd(b) * b }
+proof fn passes_multiple(test: Candidates, shared: Candidates, n: Int) {
+  require shared.base == test.base, divides(test.exponent, shared.exponent)
+  require shared.is_plus == gives_minus_one(test, shared.exponent)
+  claim if test.is_passed_by(n) { shared.is_passed_by(n) }
+
+  times = shared.exponent / test.exponent
+  primes.divisor_is_at_most(test.exponent, shared.exponent)
+  if test.is_passed_by(n) and test.is_plus {
+    orders.powers_of_minus_one(test.base, test.exponent, times, n)
+  } else if test.is_passed_by(n) {
+    orders.one_stays_one(test.base, test.exponent, times, n)
+  }
+}

@@ -278,3 +278,49 @@ pub proof fn divides_by_each(n: Int, first: Int, second: Int) {
     multiple_is_divisible(first * second, n / first / second, n)
   }
 }
+
+pub spec fn gcd(a: Int, b: Int) -> Int {
+  decreases b
+
+  if b <= 0 { a } else { gcd(b, a % b) }
+}
+
+pub proof fn gcd_divides(a: Int, b: Int) {
+  require a >= 0, b >= 0, a + b > 0
+  decreases b
+  claim divides(gcd(a, b), a) and divides(gcd(a, b), b)
+
+  if b > 0 {
+    gcd_divides(b, a % b)
+    divides_multiple(gcd(a, b), b, a / b)
+    divides_sum(gcd(a, b), b * (a / b), a % b)
+  }
+}
+
+proof fn gcd_keeps_divisors(divisor: Int, a: Int, b: Int, other: Int) {
+  require a >= 0, b >= 0, divides(divisor, a * other), divides(divisor, b * other)
+  decreases b
+  claim divides(divisor, gcd(a, b) * other)
+
+  if b > 0 {
+    divides_multiple(divisor, b * other, a / b)
+    prove a * other == b * other * (a / b) + a % b * other
+    divides_sum(divisor, b * other * (a / b), a % b * other)
+    gcd_keeps_divisors(divisor, b, a % b, other)
+  }
+}
+
+// What a divisor of n * other doesn't have in common with n, it has in common with the other.
+pub proof fn rest_divides_other(divisor: Int, n: Int, other: Int) {
+  require n >= 0, divides(divisor, n * other)
+
+  spec common = gcd(n, divisor)
+  claim divides(common, n) and divides(common, divisor) and divides(divisor / common, other)
+
+  gcd_divides(n, divisor)
+  multiple_is_divisible(divisor, other, divisor * other)
+  gcd_keeps_divisors(divisor, n, divisor, other)
+  divisor_is_at_most(common, divisor)
+  divides_by_each(common * other, common, divisor / common)
+  multiple_is_divisible(common, other, common * other)
+}

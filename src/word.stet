@@ -1,6 +1,6 @@
 // Number theory on numbers that fit in a machine word.
 import big
-import ./primes { divides, is_prime, least_prime }
+import ./primes { divides, gcd, is_prime, least_prime }
 
 pub fn smallest_factor(n: Int) -> Int {
   require n > 1
@@ -121,6 +121,28 @@ fn is_power(n: u64, root: u64, power: Size) -> Bool {
   }
 
   total == n
+}
+
+// Returns the least one.
+pub fn common_multiple(a: u64, b: u64) -> u64 {
+  require a > 0, b > 0
+  claim result > 0 and divides(a, result) and divides(b, result)
+
+  var common = a, next = b
+  while next > 0 {
+    invariant gcd(common, next) == gcd(a, b)
+
+    (common, next) = (next, common % next)
+  }
+
+  proof {
+    primes.gcd_divides(a, b)
+    primes.divisor_is_at_most(common, a)
+    primes.multiple_is_divisible(a, b / common, a / common * b)
+    primes.multiple_is_divisible(b, a / common, a / common * b)
+  }
+
+  a / common * b
 }
 
 // Returns the Jacobi symbol (a/n). For a prime n, that's 1 if a is a nonzero square modulo n, 0 if
