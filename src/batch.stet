@@ -1,7 +1,13 @@
 // Tests a batch of candidates side by side. Hits are rare, so a batch that has one is then tested
 // again, one candidate at a time.
+part proofs/batch
+
+import big { is_congruent, power }
 import ./candidates { Candidates }
 import ./chain { Chain, Head }
+import ./cyclotomic { Order }
+import ./orders
+import ./primes { divides }
 import ./rows { Row, minus, minus_product, plus, plus_product, rounded_product, times }
 
 // Each product has to wait for the one before it, so it takes this many to keep a core busy.
@@ -15,6 +21,12 @@ const word_width = 8
 pub data Progression { first: u64, stride: u64 }
 
 pub fn Progression.at(self, offset: Size) -> u64 { @first + u64(offset) * @stride }
+
+// Whether the candidate at this offset is one that a batch mustn't miss.
+pub spec fn is_wanted(candidates: Candidates, progression: Progression, offset: Int) -> Bool {
+  candidate = progression.first + offset * progression.stride
+  candidate > 1 and candidate % 2 == 1 and candidates.is_passed_by(candidate)
+}
 
 // Tests the candidates in one range. It has a chain if they and the base are small enough for
 // floats.
@@ -177,42 +189,114 @@ inline fn product(a: Row, b: Row, q: Row, inverse: Row) -> Row {
 // Tests candidates of any size, with each residue kept in Montgomery form: times 2^64, modulo q.
 fn any_passes_in_words(candidates: Candidates, progression: Progression, offsets: [i32]) -> Bool {
   require offsets.size == word_width
+  claim every offset in offsets {
+    if is_wanted(candidates, progression, offset) { result }
+  }
 
   var q = [u64(0); word_width], inverse = [u64(0); word_width], base = [u64(0); word_width]
   for i in 0..word_width {
+    invariant every lane in 0..i {
+      q[lane] == progression.first + offsets[lane] * progression.stride
+        and is_inverse(q[lane], inverse[lane])
+        and stands_for(base[lane], candidates.base, q[lane])
+    }
+
     q[i] = progression.at(offsets[i])
     inverse[i] = word_inverse(q[i])
-    small = if candidates.base < q[i] { candidates.base } else { candidates.base % q[i] }
-    base[i] = small.div_wide(0, q[i]).1
+    base[i] = montgomery_form(candidates.base, q[i])
   }
 
   var x = copy base
+  spec exponent = candidates.exponent
+  proof top_bit(exponent)
   for bit in reverse 0..candidates.exponent.bit_width() - 1 {
-    for i in 0..word_width { x[i] = montgomery_product(x[i], x[i], q[i], inverse[i]) }
+    invariant every lane in 0..word_width {
+      stands_for(x[lane], power(candidates.base, exponent >> bit), q[lane])
+    }
+
+    spec half = power(candidates.base, exponent >> (bit + 1))
+    proof next_bit(candidates.base, exponent, bit)
+    for i in 0..word_width {
+      invariant every lane in 0..word_width {
+        stands_for(x[lane], if lane < i { half * half } else { half }, q[lane])
+      }
+
+      spec before = x[i]
+      x[i] = montgomery_product(x[i], x[i], q[i], inverse[i])
+      proof products_stand_for(x[i], before, half, before, half, q[i])
+    }
+
     if (candidates.exponent >> bit) & 1 == 1 {
-      for i in 0..word_width { x[i] = montgomery_product(x[i], base[i], q[i], inverse[i]) }
+      for i in 0..word_width {
+        invariant every lane in 0..word_width {
+          stands_for(
+            x[lane],
+            if lane < i { half * half * candidates.base } else { half * half },
+            q[lane],
+          )
+        }
+
+        spec before = x[i]
+        x[i] = montgomery_product(x[i], base[i], q[i], inverse[i])
+        proof products_stand_for(x[i], before, half * half, base[i], candidates.base, q[i])
+      }
     }
   }
 
   for i in 0..word_width {
+    invariant every offset in offsets[..i] { not is_wanted(candidates, progression, offset) }
+
     target = if candidates.is_plus { q[i] - 1 } else { 1 }
-    if montgomery_product(x[i], 1, q[i], inverse[i]) == target { return true }
+    plain = montgomery_product(x[i], 1, q[i], inverse[i])
+    proof if is_wanted(candidates, progression, offsets[i]) {
+      leaves_as_target(candidates, plain, x[i], q[i])
+    }
+
+    if plain == target { return true }
   }
 
   false
 }
 
+inline fn montgomery_form(n: u64, q: u64) -> u64 {
+  claim stands_for(result, n, q)
+
+  small = if n < q { n } else { n % q }
+  (_quotient, remainder) = small.div_wide(0, q)
+  proof big.congruent_by_multiple(
+    remainder,
+    n * radix(),
+    -(_quotient + (if n < q { 0 } else { n / q }) * radix()),
+    q,
+  )
+  proof unfold stands_for(remainder, n, q)
+  remainder
+}
+
 // Returns 1 / q modulo 2^64, for an odd q. The first guess has 5 right bits, and each step doubles
 // them.
 inline fn word_inverse(q: u64) -> u64 {
+  claim is_inverse(q, result)
+
   var inverse = (3 *% q) ^ 2
-  for _ in 0..4 { inverse = inverse *% (2 -% q *% inverse) }
+  proof first_guess(q)
+  for step in 0..4 {
+    invariant if q % 2 == 1 { divides(right_bits(step), q * inverse - 1) }
+
+    proof newton_step(q, inverse, step)
+    inverse = inverse *% (2 -% q *% inverse)
+  }
+
+  proof unfold is_inverse(q, inverse)
   inverse
 }
 
 // Returns a * b / 2^64 modulo q, for an a and a b that are below q.
 inline fn montgomery_product(a: u64, b: u64, q: u64, inverse: u64) -> u64 {
+  claim if is_inverse(q, inverse) { is_product(result, a, b, q) }
+
   high = a.mul_high(b)
   multiple = (a *% b *% inverse).mul_high(q)
+  proof low_words_cancel(a, b, q, inverse)
   high -% multiple +% q * u64(high < multiple)  // An `if` here would often be mispredicted.
 }

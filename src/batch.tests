@@ -1,6 +1,6 @@
 import big { Nat }
-import ./chain { float_bound }
 import ./cyclotomic { Piece }
+import ./chain { float_bound }
 import ./number { Base }
 import ./primality
 import ./word
