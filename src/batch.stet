@@ -4,7 +4,7 @@ part proofs/batch
 
 import big { is_congruent, power }
 import ./candidates { Candidates }
-import ./chain { Chain, Head }
+import ./chain { Chain, Head, least_candidate }
 import ./cyclotomic { Order }
 import ./orders
 import ./primes { divides }
@@ -30,9 +30,55 @@ pub spec fn is_wanted(candidates: Candidates, progression: Progression, offset: 
 
 // Tests the candidates in one range. It has a chain if they and the base are small enough for
 // floats.
-pub type Power { candidates: Candidates, chain: Chain? }
+pub type Power { pub readonly candidates: Candidates, chain: Chain? }
+
+// This is only tested, since it rests on the floats' rounding: a chain passes over no batch that
+// has a wanted candidate, as long as they're all in the range that it was planned for.
+pub spec fn floats_miss_nothing() -> Bool {
+  every candidates: Candidates, least: u64, most: u64 {
+    if least_candidate <= least <= most and Chain.of(candidates, least, most) returns some(chain) {
+      chain_finds_hits(chain, candidates, least, most)
+    }
+  }
+}
+
+spec fn chain_finds_hits(chain: Chain, candidates: Candidates, least: Int, most: Int) -> Bool {
+  opaque
+
+  every progression: Progression, offsets: List<i32> {
+    if offsets.size % width == 0
+        and are_between(progression, offsets, least, most)
+        and find_in_floats(chain, progression, offsets) returns found {
+      none_before(candidates, progression, offsets, found else offsets.size)
+    }
+  }
+}
+
+pub spec fn are_between(progression: Progression, offsets: [i32], least: Int, most: Int) -> Bool {
+  every offset in offsets {
+    offset >= 0 and least <= progression.first + offset * progression.stride <= most
+  }
+}
+
+spec fn none_before(
+  candidates: Candidates,
+  progression: Progression,
+  offsets: [i32],
+  end: Int,
+) -> Bool {
+  every at, offset in offsets {
+    if at < end { not is_wanted(candidates, progression, offset) }
+  }
+}
+
+pub spec fn Power.is_exact_between(self, least: Int, most: Int) -> Bool {
+  if @chain is some(chain) { chain_finds_hits(chain, @candidates, least, most) } else { true }
+}
 
 pub fn Power.new(candidates: Candidates, least: u64, most: u64) -> Power {
+  claim result.candidates == candidates
+  claim if floats_miss_nothing() { result.is_exact_between(least, most) }
+
   Power { candidates, chain: Chain.of(candidates, least, most) }
 }
 
@@ -50,10 +96,36 @@ pub fn Power.test(
   count: Size,
   edit hits: List<u64>,
 ) {
+  proved require count + width <= offsets.size
+  claim every hit in old hits { hits.has(hit) }
+  claim every least: u64, most: u64 {
+    if @is_exact_between(least, most)
+        and are_between(progression, offsets[..count + width], least, most) {
+      has_wanted(hits, @candidates, progression, offsets, count)
+    }
+  }
+
   end = count.round_up(width)
   var start = 0
   while @find_batch(progression, offsets[start..end]) is some(at) {
-    for offset in offsets[start + at..min(start + at + width, count)] {
+    invariant 0 <= start and every hit in old hits { hits.has(hit) }
+    invariant every least: u64, most: u64 {
+      if @is_exact_between(least, most)
+          and are_between(progression, offsets[..count + width], least, most) {
+        has_wanted(hits, @candidates, progression, offsets, min(start, count))
+      }
+    }
+
+    spec before = hits
+    for index in start + at..min(start + at + width, count) {
+      invariant every hit in before { hits.has(hit) }
+      invariant every done in start + at..index {
+        if is_wanted(@candidates, progression, offsets[done]) {
+          has_candidate(hits, progression, offsets[done])
+        }
+      }
+
+      offset = offsets[index]
       candidate = progression.at(offset)
       if @candidates.passes(candidate) { hits.push(candidate) }
     }
@@ -62,13 +134,40 @@ pub fn Power.test(
   }
 }
 
+pub spec fn has_candidate(hits: [u64], progression: Progression, offset: Int) -> Bool {
+  any hit in hits { hit == progression.first + offset * progression.stride }
+}
+
+pub spec fn has_wanted(
+  hits: [u64],
+  candidates: Candidates,
+  progression: Progression,
+  offsets: [i32],
+  end: Int,
+) -> Bool {
+  every at, offset in offsets {
+    if at < end and is_wanted(candidates, progression, offset) {
+      has_candidate(hits, progression, offset)
+    }
+  }
+}
+
 // Returns where the first batch starts that has a hit. A candidate that shares a factor with the
 // base may look like one.
 fn Power.find_batch(self, progression: Progression, offsets: [i32]) -> Size? {
   require offsets.size % width == 0
+  claim every least: u64, most: u64 {
+    if @is_exact_between(least, most) and are_between(progression, offsets, least, most) {
+      none_before(@candidates, progression, offsets, result else offsets.size)
+    }
+  } by {
+    if @chain is some(chain) { unfold chain_finds_hits(chain, @candidates, least, most) }
+  }
 
   if @chain is some(chain) { return find_in_floats(chain, progression, offsets) }
   for at in 0..offsets.size by word_width {
+    invariant none_before(@candidates, progression, offsets, at)
+
     if any_passes_in_words(@candidates, progression, offsets[at..at + word_width]) {
       return at - at % width
     }

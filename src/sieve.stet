@@ -15,6 +15,12 @@ pub const block_size = 8 * block_bytes
 // Bit i of byte b stands for the candidate at offset 8 * b + i.
 pub type Block = [u8; block_bytes]
 
+pub spec fn is_set(bytes: [u8], bit: Int) -> Bool {
+  0 <= bit < 8 * bytes.size and is_set_in(bytes[bit / 8], bit % 8)
+}
+
+fn is_set_in(byte: u8, bit: Int) -> Bool { 0 <= bit < 8 and (byte >> bit) & 1 == 1 }
+
 const odd_primes =
   List.filled_by(prime_bound, n => n).filter(n => n > 2 and word.prime_factors(n) == [n])
 
@@ -116,22 +122,86 @@ const set_bits: List<[i32; 8]> = List.filled_by(256, byte => {
   positions
 })
 
+// The build tries all 256 bytes, so that the proof of list_bits can rely on the table.
+const is_table_right: Bool =
+  set_bits.size == 256 and (every byte in 0..256 { lists_bits(set_bits[byte], u8(byte)) })
+
+fn lists_bits(positions: [i32; 8], byte: u8) -> Bool {
+  count = byte.count_ones()
+  count <= 8
+    and (every at in 0..count {
+      0 <= positions[at] < 8 and every earlier in 0..at { positions[earlier] < positions[at] }
+    })
+    and every bit in 0..8 {
+      not is_set_in(byte, bit) or any at in 0..count { positions[at] == bit }
+    }
+}
+
 // Writes the positions of the set bits, in rising order, and returns how many there are. The items
 // after those are left with junk in them.
 pub simd fn list_bits(bytes: [u8], edit positions: [i32]) -> Size {
   require bytes.size <= block_bytes, positions.size >= block_size
   claim result <= 8 * bytes.size
+  claim are_listed(bytes, positions[..result], bytes.size)
 
   table = set_bits[..256]
   var count = 0, first = [i32(0); 8]
-  for byte in bytes {
+  for at, byte in bytes {
+    invariant 0 <= count <= 8 * at and every lane in 0..8 { first[lane] == 8 * at }
+    invariant are_listed(bytes, positions[..count], at)
+
     // These are below block_size, so they don't wrap.
+    spec before = positions[..count]
     var row = [i32(0); 8]
     for lane in 0..8 { row[lane] = table[byte][lane] +% first[lane] }
     for lane in 0..8 { positions[count + lane] = row[lane] }
     for lane in 0..8 { first[lane] = first[lane] +% 8 }
+    proof table_lists_bits(byte)
+    proof next_byte_is_listed(
+      bytes,
+      at,
+      before,
+      table[byte],
+      positions[..count + byte.count_ones()],
+    )
     count += byte.count_ones()
   }
 
   count
+}
+
+// Whether these positions rise, are within the first `size` bytes, and include every set bit there.
+pub spec fn are_listed(bytes: [u8], positions: [i32], size: Int) -> Bool {
+  (every j in 0..positions.size {
+    0 <= positions[j] < 8 * size and every i in 0..j { positions[i] < positions[j] }
+  })
+    and every bit in 0..8 * size {
+      if is_set(bytes, bit) {
+        any position in positions { position == bit }
+      }
+    }
+}
+
+proof fn table_lists_bits(byte: u8) {
+  claim set_bits.size == 256 and lists_bits(set_bits[byte], byte)
+
+  prove is_table_right
+}
+
+proof fn next_byte_is_listed(bytes: [u8], at: Int, before: [i32], row: [i32; 8], after: [i32]) {
+  require 0 <= at < bytes.size, are_listed(bytes, before, at), lists_bits(row, bytes[at])
+  require after.size == before.size + bytes[at].count_ones(), after[..before.size] == before
+  require every lane in 0..bytes[at].count_ones() {
+    after[before.size + lane] == row[lane] + 8 * at
+  }
+
+  claim are_listed(bytes, after, at + 1)
+
+  prove every bit in 0..8 * at + 8 {
+    if is_set(bytes, bit) {
+      any position in after { position == bit }
+    }
+  } by {
+    cases bit < 8 * at
+  }
 }
