@@ -75,6 +75,22 @@ pub spec fn Family.is_hit(self, prime: Int) -> Bool {
   any member in @members { member.is_hit(prime) }
 }
 
+pub proof fn Family.hits_are_the_hosts(self, prime: Int) {
+  require @is_hit(prime)
+  claim prime % (2 * @members[0].exponent) == 1 and not divides(prime, @members[0].base)
+
+  prove every member in @members {
+    if member.is_hit(prime) {
+      prime % (2 * @members[0].exponent) == 1 and not divides(prime, member.base)
+    }
+  } by {
+    candidates.hits_have_a_symbol(member, prime)
+    orders.one_by_remainder(prime, 2 * member.exponent)
+    primes.divides_in_turn(2 * @members[0].exponent, 2 * member.exponent, prime - 1)
+    orders.one_by_remainder(prime, 2 * @members[0].exponent)
+  }
+}
+
 pub fn Family.host(self) -> Candidates { @members[0] }
 
 // Returns one test for all the members that this candidate may divide, given its symbol if that's

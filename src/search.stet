@@ -4,12 +4,15 @@
 // primes. Most progressions can then be skipped whole, since they have one of those as a factor, or
 // the wrong Jacobi symbol. About half of what's left gets through the sieve, to be tested.
 import parallel
-import ./batch { Power, Progression }
+import ./batch { Power, Progression, floats_miss_nothing }
 import ./candidates { Candidates }
 import ./chain { float_bound }
 import ./family { Family }
-import ./sieve { Sieve, block_bytes, block_size }
-import ./squares { Selection, Squares }
+import ./primes { divides, is_prime }
+import ./sieve {
+  Block, Sieve, block_bytes, block_size, has_primes, is_set, prime_bound, sieves_keep_primes,
+}
+import ./squares { Selection, Squares, squares_keep_primes }
 
 const stride_primes: [u64] = [3, 5, 7, 11, 13, 17, 19, 23]
 
@@ -25,73 +28,154 @@ const chunk_size: u64 = 1 << 19
 // A prime saves more than it costs if it's below this many times the cost of a test.
 const depth_per_cost = 16
 
+// All that the proof of the search takes for granted. Each of the three has tests of its own.
+pub spec fn kernels_miss_nothing() -> Bool {
+  opaque
+
+  claim result == (sieves_keep_primes() and squares_keep_primes() and floats_miss_nothing())
+
+  sieves_keep_primes() and squares_keep_primes() and floats_miss_nothing()
+}
+
+// Whether `found` has all of a piece's hits in least..=most.
+pub spec fn has_hits(found: [u64], piece: Candidates, least: Int, most: Int) -> Bool {
+  every prime: u64 {
+    if least <= prime <= most and piece.is_hit(prime) { found.has(prime) }
+  }
+}
+
 // Returns numbers in least..=most, in rising order. Among them is every prime candidate of a piece
-// that passes its test. The pieces are of one number.
+// that passes its test.
 pub fn hits(pieces: [Candidates], least: u64, most: u64) -> List<u64> {
   require 2 <= least <= most
+  claim if kernels_miss_nothing() {
+    every piece in pieces { has_hits(result, piece, least, most) }
+  }
 
   // The sieve would rule out its own primes, so the smallest candidates go around it.
-  var found = List<u64>()
-  for piece in pieces {
-    for k in piece.end(least - 1)..piece.end(min(most, sieve.prime_bound)) {
-      if piece.passes(piece.at(k)) { found.push(piece.at(k)) }
-    }
-  }
+  small = pieces.flat_map(piece => plain_hits(piece, least, min(most, prime_bound)))
+  prove every piece in pieces { has_hits(small, piece, least, min(most, prime_bound)) }
 
   // Floats are far quicker, so the candidates that fit them are searched apart from those that
   // don't.
-  found.append(sieved_hits(pieces, max(least, sieve.prime_bound), min(most, float_bound)))
-  found.append(sieved_hits(pieces, max(least, float_bound + 1), most))
+  medium = sieved_hits(pieces, max(least, prime_bound), min(most, float_bound))
+  large = sieved_hits(pieces, max(least, float_bound + 1), most)
+  in_order(small + medium + large)
+}
 
-  found.sort()
-  found.dedup()
+fn in_order(found: [u64]) -> List<u64> {
+  claim every hit in found { result.has(hit) }
+
+  var sorted = found.sorted()
+  sorted.dedup()
+  sorted
+}
+
+fn plain_hits(piece: Candidates, least: u64, most: u64) -> List<u64> {
+  proved require least >= 2
+  claim has_hits(result, piece, least, most)
+
+  var found = List<u64>()
+  for k in piece.end(least - 1)..piece.end(most) {
+    invariant every prime: u64 {
+      if least <= prime and prime / (2 * piece.exponent) < k and piece.is_hit(prime) {
+        found.has(prime)
+      }
+    }
+
+    if piece.passes(piece.at(k)) { found.push(piece.at(k)) }
+  }
+
   found
 }
 
 fn sieved_hits(pieces: [Candidates], least: u64, most: u64) -> List<u64> {
+  proved require least >= prime_bound
+  claim if kernels_miss_nothing() {
+    every piece in pieces { has_hits(result, piece, least, most) }
+  }
+
   if least > most { return [] }
   families = family.gather(pieces, (most - least) / shortest_progression)
   parallel.map(families, members => family_hits(members, least, most)).flatten()
 }
 
 fn family_hits(members: Family, least: u64, most: u64) -> List<u64> {
-  (start, end) = (members.host().end(least - 1), members.host().end(most))
-  if start == end { [] } else { Search(members, start, end).hits() }
+  proved require least >= prime_bound
+  claim if kernels_miss_nothing() {
+    every member in members.members { has_hits(result, member, least, most) }
+  }
+
+  host = members.host()
+  (start, end) = (host.end(least - 1), host.end(most))
+  prove every prime: u64 {
+    if least <= prime <= most and members.is_hit(prime) {
+      start < end and start * host.step() + 1 <= prime <= (end - 1) * host.step() + 1
+    }
+  } by {
+    members.hits_are_the_hosts(prime)
+    prove start <= prime / host.step() < end
+  }
+
+  if start >= end { [] } else { Search(members, host.at(start), host.at(end - 1)).hits() }
 }
 
-// The search of a family's candidates. They're those of its host with a k in start..end.
+// The search of a family's candidates. They're those of its host from `least` to `most`.
 type Search {
   family: Family,
-  start: u64,
-  end: u64,
+  least: u64,
+  most: u64,
   stride: u64,
   primes: List<u64>,  // These divide the stride, but not the host's step.
   sieve: Sieve,
   squares: Squares?,
   powers: Map<Candidates, Power>,
 }
+  claim prime_bound <= @least <= @most and @least % (2 * @family.members[0].exponent) == 1
+  claim @stride > 0 and divides(@family.period, @stride)
+  claim every prime in @primes { 1 < prime < prime_bound and divides(prime, @stride) }
+  claim every test, power in @powers { power.candidates == test }
+  claim if kernels_miss_nothing() {
+    @sieve.keeps_primes(@stride)
+      and (if @squares is some(squares) { squares.keeps_primes(@family.members[0].base, @stride) })
+      and every _, power in @powers { power.is_exact_between(@least, @most) }
+  }
 
-fn Search.new(take family: Family, start: u64, end: u64) -> Search {
+fn Search.new(take family: Family, least: u64, most: u64) -> Search {
+  proved require prime_bound <= least <= most and least % (2 * family.members[0].exponent) == 1
+  claim result.family == old family and result.least == least and result.most == most
+
   host = family.host()
+  count = (most - least) / host.step() + 1
   var stride = family.period
   for prime in stride_primes {
+    invariant stride > 0 and divides(family.period, stride)
+
     if stride % prime == 0 { continue }
-    if (end - start) / (stride / host.step() * prime) < shortest_progression { break }
+    if count / (stride / host.step() * prime) < shortest_progression { break }
+    proof primes.divides_multiple(family.period, stride, prime)
     stride *= prime
   }
 
   var powers = Map<Candidates, Power>()
-  for test in family.tests() { powers[test] = Power(test, host.at(start), host.at(end - 1)) }
-  cost = (powers.get(host) else Power(host, host.at(start), host.at(end - 1))).cost()
+  for test in family.tests() {
+    invariant every key, power in powers {
+      power.candidates == key and if kernels_miss_nothing() { power.is_exact_between(least, most) }
+    }
+
+    powers[test] = Power(test, least, most)
+  }
+
+  cost = (powers.get(host) else Power(host, least, most)).cost()
 
   // A pattern of squares leaves only half as many candidates for a prime to rule out.
-  squares = Squares.of(host.base, stride, end - start)
+  squares = Squares.of(host.base, stride, count)
   depth = depth_per_cost * cost / if squares?.has_pattern() == true { 2 } else { 1 }
 
   Search {
     family,
-    start,
-    end,
+    least,
+    most,
     stride,
     primes: stride_primes.filter(prime => stride % prime == 0 and host.step() % prime != 0),
     sieve: Sieve(stride, depth),
@@ -100,28 +184,133 @@ fn Search.new(take family: Family, start: u64, end: u64) -> Search {
   }
 }
 
-fn Search.hits(self) -> List<u64> {
-  host = @family.host()
-  progressions = min(@stride / host.step(), @end - @start)
-  chunks = Int(min((@end - @start).ceil_div(chunk_size), progressions))
-  found = parallel.filled_by(chunks, chunk => {
-    var hits = List<u64>(), offsets = [i32(0); block_size + batch.width]
-    for index in u64(chunk)..progressions by chunks {
-      first = host.at(@start + index)
-      if @primes.any(prime => first % prime == 0) { continue }
-      (test, selection) = @choose(first) else continue
-      power = @powers.get(test) else panic("the family listed all its tests")
-      @search_progression(first, power, selection, edit offsets, edit hits)
-    }
+// Which progression a candidate is in. The first one starts at `least`.
+spec fn Search.progression_of(self, candidate: Int) -> Int {
+  (candidate - @least) % @stride / (2 * @family.members[0].exponent)
+}
 
-    hits
-  })
+spec fn Search.is_hit(self, prime: Int) -> Bool {
+  @least <= prime <= @most and @family.is_hit(prime)
+}
+
+fn Search.hits(self) -> List<u64> {
+  claim if kernels_miss_nothing() {
+    every prime: u64 {
+      if @is_hit(prime) { result.has(prime) }
+    }
+  }
+
+  step = @family.host().step()
+  count = (@most - @least) / step + 1
+  progressions = min(@stride / step, count)
+  chunks = min(count.ceil_div(chunk_size), progressions)
+  found = parallel.filled_by(Int(chunks), chunk => @chunk_hits(u64(chunk), chunks, progressions))
+  prove every prime: u64 {
+    if kernels_miss_nothing() and @is_hit(prime) {
+      any list in found { list.has(prime) }
+    }
+  } by {
+    @hits_are_in_a_progression(prime)
+    prove found[@progression_of(prime) % chunks].has(prime)
+  }
 
   found.flatten()
 }
 
+// Searches one progression in every `chunks`, starting with this one.
+fn Search.chunk_hits(self, chunk: u64, chunks: u64, progressions: u64) -> List<u64> {
+  proved require chunk < chunks
+    and (progressions - 1) * 2 * @family.members[0].exponent <= @most - @least
+  claim every prime: u64 {
+    index = @progression_of(prime)
+    if kernels_miss_nothing()
+        and @is_hit(prime)
+        and index < progressions
+        and index % chunks == chunk {
+      result.has(prime)
+    }
+  }
+
+  var hits = List<u64>(), offsets = [i32(0); block_size + batch.width]
+  var index = chunk
+  while index < progressions {
+    invariant index % chunks == chunk
+    invariant every prime: u64 {
+      own = @progression_of(prime)
+      if kernels_miss_nothing()
+          and @is_hit(prime)
+          and own < index
+          and own < progressions
+          and own % chunks == chunk {
+        hits.has(prime)
+      }
+    }
+
+    @search_numbered(index, edit offsets, edit hits)
+    prove every own in index + 1..index + chunks { own % chunks != chunk }
+    index += chunks
+  }
+
+  hits
+}
+
+fn Search.search_numbered(self, index: u64, edit offsets: [i32], edit hits: List<u64>) {
+  proved require index * 2 * @family.members[0].exponent <= @most - @least
+    and offsets.size == block_size + batch.width
+  claim every hit in old hits { hits.has(hit) }
+  claim every prime: u64 {
+    if kernels_miss_nothing() and @is_hit(prime) and @progression_of(prime) == index {
+      hits.has(prime)
+    }
+  } by {
+    @hits_are_in_a_progression(prime)
+  }
+
+  first = @least + index * @family.host().step()
+  if @primes.any(prime => first % prime == 0) { return }
+  (test, selection) = @choose(first) else return
+  power = @powers.get(test) else panic("the family listed all its tests")
+  @search_progression(first, power, selection, edit offsets, edit hits)
+}
+
+proof fn Search.hits_are_in_a_progression(self, prime: Int) {
+  require @is_hit(prime)
+
+  spec step = 2 * @family.members[0].exponent
+  spec index = @progression_of(prime)
+  spec first = @least + index * step
+  claim 0 <= index < @stride / step and index <= (@most - @least) / step
+  claim first <= prime < first + ((@most - first) / @stride + 1) * @stride
+    and divides(@stride, prime - first)
+  claim every small in @primes { not divides(small, first) } by {
+    primes.divides_in_turn(small, @stride, prime - first)
+    primes.divides_sum(small, prime - first, first)
+    primes.divisor_of_prime(small, prime)
+  }
+
+  @family.hits_are_the_hosts(prime)
+  primes.factors_divide(step, 2, @family.period)
+  primes.divides_in_turn(step, @family.period, @stride)
+  turns = (prime - @least) / @stride
+  rest = (prime - @least) % @stride
+  primes.multiple_is_divisible(step, prime / step - @least / step - turns * (@stride / step), rest)
+  primes.multiple_is_divisible(@stride, turns, prime - first)
+}
+
 // Returns the test for the progression that starts at `first`, and which candidates to give it.
 fn Search.choose(self, first: u64) -> (Candidates, Selection)? {
+  claim every prime: u64 {
+    if kernels_miss_nothing() and @is_hit(prime) and divides(@stride, prime - first) {
+      result is some((test, selection)) and test.is_passed_by(prime) and @selects(selection, prime)
+    }
+  } by {
+    primes.divides_in_turn(@family.period, @stride, prime - first)
+    @family.hits_are_the_hosts(prime)
+    if @squares is some(squares) {
+      unfold squares.keeps_primes(@family.members[0].base, @stride)
+    }
+  }
+
   squares = @squares else return (try @family.test_for(first, none), :everything)
   if squares.steady_symbol(first) is some(symbol) {
     return (try @family.test_for(first, symbol), :everything)
@@ -134,6 +323,32 @@ fn Search.choose(self, first: u64) -> (Candidates, Selection)? {
   }
 }
 
+// Whether the squares leave this candidate in.
+spec fn Search.selects(self, selection: Selection, candidate: Int) -> Bool {
+  selection is :everything
+    or if @squares is some(squares) { squares.keeps(selection, @stride, candidate) } else { true }
+}
+
+// Whether the hits have each prime that they should, among `count` candidates from `first` on.
+spec fn Search.has_primes_from(
+  self,
+  hits: [u64],
+  first: Int,
+  count: Int,
+  test: Candidates,
+  selection: Selection,
+) -> Bool {
+  every prime: u64 {
+    if first <= prime < first + count * @stride
+        and divides(@stride, prime - first)
+        and is_prime(prime)
+        and test.is_passed_by(prime)
+        and @selects(selection, prime) {
+      hits.has(prime)
+    }
+  }
+}
+
 fn Search.search_progression(
   self,
   first: u64,
@@ -142,26 +357,174 @@ fn Search.search_progression(
   edit offsets: [i32],
   edit hits: List<u64>,
 ) {
+  spec is_exact = kernels_miss_nothing() and power.is_exact_between(@least, @most)
+  proved require @least <= first <= @most and offsets.size == block_size + batch.width
+  claim every hit in old hits { hits.has(hit) }
+  claim if is_exact {
+    @has_primes_from(hits, first, (@most - first) / @stride + 1, power.candidates, selection)
+  }
+
   var blocks = [[u8(0); block_bytes]; blocks_at_once]
-  length = (@family.host().at(@end - 1) - first) / @stride + 1
-  for skipped in u64(0)..length by block_size {
-    progression = Progression { first: first + skipped * @stride, stride: @stride }
-    index = Int(skipped / block_size % blocks_at_once)
-    if index == 0 {
-      left = (length - skipped).ceil_div(block_size)
-      @sieve.fill(progression.first, edit blocks[..Int(min(left, blocks_at_once))])
+  length = (@most - first) / @stride + 1
+  var done: u64 = 0
+  while done < length {
+    invariant done <= length and every hit in old hits { hits.has(hit) }
+    invariant if is_exact {
+      @has_primes_from(hits, first, done, power.candidates, selection)
     }
 
-    edit block = blocks[index]
-    if @squares is some(squares) { squares.apply(selection, progression.first, edit block) }
+    count = Int(min((length - done).ceil_div(block_size), blocks_at_once))
+    spec start = done
+    @fill(first + done * @stride, edit blocks[..count])
+    spec sieved = blocks[..count]
+    for index in 0..count {
+      invariant done == min(start + index * block_size, length)
+        and every hit in old hits { hits.has(hit) }
+      invariant every later in index..count { blocks[later] == sieved[later] }
+      invariant if is_exact {
+        @has_primes_from(hits, first, done, power.candidates, selection)
+      }
 
-    size = Int(min(length - skipped, block_size))
-    var count = sieve.list_bits(block[..size.ceil_div(8)], edit offsets)
-    while count > 0 and offsets[count - 1] >= size { count -= 1 }
-    if count == 0 { continue }
+      progression = Progression { first: first + done * @stride, stride: @stride }
+      size = min(length - done, block_size)
+      spec before = hits
+      prove progression.first + (size - 1) * @stride <= @most
+      @search_block(
+        progression,
+        Int(size),
+        power,
+        selection,
+        edit blocks[index],
+        edit offsets,
+        edit hits,
+      )
+      proof if is_exact {
+        stretches_join(self, before, hits, first, done, size, power.candidates, selection)
+      }
 
-    // The last batch is filled up with repeats.
-    offsets[count..count + batch.width].fill(offsets[count - 1])
+      done += size
+    }
+  }
+}
+
+inline fn Search.fill(self, first: u64, edit blocks: [Block]) {
+  claim if kernels_miss_nothing() { sieve.have_primes(blocks, first, @stride) }
+
+  @sieve.fill(first, edit blocks)
+  prove blocks == @sieve.filled(first, old blocks)
+  proof unfold @sieve.keeps_primes(@stride)
+}
+
+// Tests what the sieve has left of a block's first `size` candidates.
+inline fn Search.search_block(
+  self,
+  progression: Progression,
+  size: Size,
+  power: Power,
+  selection: Selection,
+  edit block: Block,
+  edit offsets: [i32],
+  edit hits: List<u64>,
+) {
+  spec is_exact = kernels_miss_nothing() and power.is_exact_between(@least, @most)
+  proved require progression.stride == @stride and offsets.size == block_size + batch.width
+  proved require 0 < size <= block_size
+    and @least <= progression.first
+    and progression.first + (size - 1) * @stride <= @most
+  proved require if kernels_miss_nothing() { has_primes(block, progression.first, @stride) }
+  claim every hit in old hits { hits.has(hit) }
+  claim if is_exact {
+    @has_primes_from(hits, progression.first, size, power.candidates, selection)
+  }
+
+  @apply_squares(selection, progression.first, edit block)
+  count = list_offsets(block, size, edit offsets)
+  if count > 0 {
+    prove batch.are_between(progression, offsets[..count + batch.width], @least, @most)
     power.test(progression, offsets, count, edit hits)
+  }
+
+  prove every prime: u64 {
+    if is_exact
+        and progression.first <= prime < progression.first + size * @stride
+        and divides(@stride, prime - progression.first)
+        and is_prime(prime)
+        and power.candidates.is_passed_by(prime)
+        and @selects(selection, prime) {
+      hits.has(prime)
+    }
+  } by {
+    bit = (prime - progression.first) / @stride
+    prove prime == progression.first + bit * @stride and 0 <= bit < size
+    if divides(2, prime) { primes.divisor_of_prime(2, prime) }
+    prove is_set(old block, bit)
+    prove is_set(block, bit)
+    prove batch.is_wanted(power.candidates, progression, bit)
+    prove batch.has_candidate(hits, progression, bit)
+  }
+}
+
+inline fn Search.apply_squares(self, selection: Selection, first: u64, edit block: Block) {
+  claim every bit in 0..block_size {
+    if is_set(old block, bit) and @selects(selection, first + bit * @stride) { is_set(block, bit) }
+  } by {
+    if @squares is some(squares) {
+      unfold squares.keeps(selection, @stride, first + bit * @stride)
+    }
+  }
+
+  squares = @squares else return
+  squares.apply(selection, first, edit block)
+  prove block == squares.applied(selection, first, old block)
+}
+
+// Lists the set bits below `size`, and fills up the last batch with repeats.
+inline fn list_offsets(block: Block, size: Size, edit offsets: [i32]) -> Size {
+  proved require size <= block_size and offsets.size == block_size + batch.width
+  claim result <= block_size
+  claim if result > 0 {
+    every offset in offsets[..result + batch.width] { 0 <= offset < size }
+  }
+
+  claim every bit in 0..size {
+    if is_set(block, bit) {
+      any offset in offsets[..result] { offset == bit }
+    }
+  }
+
+  var count = sieve.list_bits(block[..size.ceil_div(8)], edit offsets)
+  spec listed = count
+  prove every bit in 0..size { is_set(block, bit) == is_set(block[..size.ceil_div(8)], bit) }
+  while count > 0 and offsets[count - 1] >= size {
+    invariant count <= listed and every at in count..listed { offsets[at] >= size }
+
+    count -= 1
+  }
+
+  if count > 0 { offsets[count..count + batch.width].fill(offsets[count - 1]) }
+  count
+}
+
+proof fn stretches_join(
+  search: Search,
+  before: [u64],
+  after: [u64],
+  first: Int,
+  done: Int,
+  size: Int,
+  test: Candidates,
+  selection: Selection,
+) {
+  require done >= 0, every hit in before { after.has(hit) }
+  require search.has_primes_from(before, first, done, test, selection)
+  require search.has_primes_from(after, first + done * search.stride, size, test, selection)
+  claim search.has_primes_from(after, first, done + size, test, selection)
+
+  primes.multiple_is_divisible(search.stride, done, done * search.stride)
+  prove every prime: u64 {
+    divides(search.stride, prime - first)
+      == divides(search.stride, prime - (first + done * search.stride))
+  } by {
+    primes.divides_sum(search.stride, done * search.stride, prime - (first + done * search.stride))
   }
 }

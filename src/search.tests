@@ -2,7 +2,7 @@ import big { Nat }
 import ./cyclotomic { Piece }
 import ./primality
 
-fn is_prime(n: u64) -> Bool { primality.label(Nat.from_u64(n)) is :proved_prime }
+fn is_proved_prime(n: u64) -> Bool { primality.label(Nat.from_u64(n)) is :proved_prime }
 
 fn hits_of(candidates: Candidates, start: u64, end: u64) -> List<u64> {
   if start == end {
@@ -21,7 +21,7 @@ fn check_against_plain_search(piece: Piece, start: u64, end: u64) {
   }
 
   found = hits_of(candidates, start, end)
-  expect found == plain.filter(hit => is_prime(hit) or found.has(hit))
+  expect found == plain.filter(hit => is_proved_prime(hit) or found.has(hit))
 }
 
 type SmallBase = u64 where 2 <= it <= 40
@@ -95,11 +95,11 @@ test "a family's search finds the primes of each of its members" (
   families = family.gather(pieces, u64.max_value())
   expect families.size == 1
 
-  found = family_hits(families[0], sieve.prime_bound, most)
+  found = family_hits(families[0], prime_bound, most)
   for piece in pieces {
-    for k in piece.end(sieve.prime_bound)..piece.end(most) {
+    for k in piece.end(prime_bound)..piece.end(most) {
       candidate = piece.at(k)
-      if piece.passes(candidate) and is_prime(candidate) { expect found.has(candidate) }
+      if piece.passes(candidate) and is_proved_prime(candidate) { expect found.has(candidate) }
     }
   }
 }

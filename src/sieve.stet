@@ -3,6 +3,7 @@
 // A prime's multiples repeat, so they're kept as a pattern of bits, and a block of the sieve is the
 // AND of the patterns. A test is so quick that clearing single bits, as a sieve would for larger
 // primes, costs more than it saves.
+import ./primes { is_prime }
 import ./rows { Row, minus_product, plus, plus_product, rounded_product, times }
 import ./word
 
@@ -96,6 +97,41 @@ pub simd fn Sieve.fill(self, first: u64, edit blocks: [Block]) {
       }
     }
   }
+}
+
+// This is only tested, since it rests on the floats' rounding: no sieve rules out a prime that's
+// above its own.
+pub spec fn sieves_keep_primes() -> Bool {
+  every stride: u64, depth: Int {
+    if Sieve(stride, depth) returns sieve { sieve.keeps_primes(stride) }
+  }
+}
+
+pub spec fn Sieve.keeps_primes(self, stride: Int) -> Bool {
+  opaque
+
+  every first: u64, blocks: List<Block> {
+    if @filled(first, blocks) returns sieved { have_primes(sieved, first, stride) }
+  }
+}
+
+// Whether the bits are set for all the progression's large primes that fit in a word.
+pub spec fn have_primes(blocks: [Block], first: Int, stride: Int) -> Bool {
+  every at, block in blocks { has_primes(block, first + at * block_size * stride, stride) }
+}
+
+pub spec fn has_primes(block: Block, first: Int, stride: Int) -> Bool {
+  every bit in 0..block_size {
+    candidate = first + bit * stride
+    if prime_bound <= candidate < 1 << 64 and is_prime(candidate) { is_set(block, bit) }
+  }
+}
+
+// A claim can't call `fill` itself, which edits its argument.
+pub fn Sieve.filled(self, first: u64, blocks: [Block]) -> List<Block> {
+  var sieved = copy blocks
+  @fill(first, edit sieved)
+  sieved
 }
 
 // Returns the places that are this many bytes from the middles of the patterns, modulo the primes.

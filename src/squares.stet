@@ -2,7 +2,9 @@
 //
 // The Jacobi symbol (base/q) is a product of two. The base's primes that divide the stride give the
 // same symbol all along a progression. The rest of the base, which is its period, gives a pattern.
-import ./sieve { Block, block_bytes }
+import ./orders { symbol }
+import ./primes { divides, is_prime }
+import ./sieve { Block, block_bytes, block_size, is_set }
 import ./word
 
 // The pattern has a bit for each step of its period, so this keeps it within a megabyte.
@@ -82,6 +84,8 @@ pub fn Squares.select(self, first: u64, wanted: Int) -> Selection {
 
 // Clears the bits of the candidates from `first` on that aren't selected.
 pub simd fn Squares.apply(self, selection: Selection, first: u64, edit block: Block) {
+  claim if selection is :everything { block == old block }
+
   if selection is :everything { return }
   start = Int(first % @period * @inverse_stride % @period)
   bytes = @pattern[start / 8..start / 8 + block_bytes + 1]
@@ -90,4 +94,50 @@ pub simd fn Squares.apply(self, selection: Selection, first: u64, edit block: Bl
   for at in 0..block_bytes {
     block[at] &= u8.wrap((u16(bytes[at]) | (u16(bytes[at + 1]) << 8)) >> shift) ^ flip
   }
+}
+
+// This is only tested, since it rests on quadratic reciprocity: the symbol that's worked out for a
+// progression is that of each of its primes, and selecting that symbol keeps them.
+pub spec fn squares_keep_primes() -> Bool {
+  every base: u64, stride: u64, count: u64 {
+    if stride % 8 == 0 and Squares.of(base, stride, count) returns some(squares) {
+      squares.keeps_primes(base, stride)
+    }
+  }
+}
+
+pub spec fn Squares.keeps_primes(self, base: Int, stride: Int) -> Bool {
+  opaque
+
+  every first: u64, prime: u64 {
+    if is_prime(prime)
+        and prime > 2
+        and not divides(prime, base)
+        and divides(stride, prime - first) {
+      (if @steady_symbol(first) returns some(steady) { steady == symbol(base, prime) })
+        and if @has_pattern() and @select(first, symbol(base, prime)) returns selection {
+          @keeps(selection, stride, prime)
+        }
+    }
+  }
+}
+
+// Whether applying the selection leaves this candidate's bit alone, wherever it is in a block.
+pub spec fn Squares.keeps(self, selection: Selection, stride: Int, candidate: Int) -> Bool {
+  opaque
+
+  every first: u64, block: Block {
+    if @applied(selection, first, block) returns kept {
+      every bit in 0..block_size {
+        if first + bit * stride == candidate and is_set(block, bit) { is_set(kept, bit) }
+      }
+    }
+  }
+}
+
+// A claim can't call `apply` itself, which edits its argument.
+pub fn Squares.applied(self, selection: Selection, first: u64, block: Block) -> Block {
+  var kept = block
+  @apply(selection, first, edit kept)
+  kept
 }
