@@ -1,8 +1,9 @@
-import big { Nat }
+import big { Integer, Nat }
 import ./cyclotomic { Piece }
 import ./chain { float_bound }
 import ./number { Base }
 import ./primality
+import ./samples { prime_below, with_bits }
 import ./word
 
 type SmallOrder = Int where 1 <= it <= 5000
@@ -90,4 +91,81 @@ test "a hit is noticed with the largest bases and candidates for floats" (
     base = word.pow_mod(seed ^ offset, prime / u64(order), prime) + prime
     if base <= chain.largest_base { check_batch(Candidates(Piece { base, order }), k) }
   }
+}
+
+// The rest test floats_miss_nothing, which the proof of the search takes for granted.
+type BaseBits = Int where 2 <= it <= 50
+type ExponentBits = Int where 1 <= it <= 39
+type CandidateBits = Int where 11 <= it <= 50
+type Spread = Int where 0 <= it <= 40
+
+// Whether the kernel notices q in this lane, with the least candidate in all the others.
+fn is_noticed(chain: Chain, q: u64, lane: Lane, least: u64) -> Bool {
+  offsets = List.filled_by(width, at => i32(at == lane))
+  find_in_floats(chain, Progression { first: least, stride: q - least }, offsets) == 0
+}
+
+fn chain_for(candidates: Candidates, least: u64, most: u64) -> Chain {
+  Chain.of(candidates, least, most) else panic("they fit floats")
+}
+
+// Few powers are 1 or -1, so this gives the chain the target that its power really has.
+test "a chain's products are exact, for a base, an exponent and a candidate of any size" (
+  seed: u64,
+  base_bits: BaseBits,
+  exponent_bits: ExponentBits,
+  bits: CandidateBits,
+  spread: Spread,
+  lane: Lane,
+) {
+  for round in u64(0)..20 {
+    base = with_bits(seed +% round, base_bits)
+    exponent = with_bits(~seed +% round, exponent_bits)
+    most = min(with_bits((seed +% round).reverse_bits(), bits), float_bound)
+    least = max(most >> spread, least_candidate)
+    chain = chain_for(Candidates { base, exponent: Int(exponent), is_plus: false }, least, most)
+
+    for q in [least, most] {
+      target = Integer.from_float(chain.target)?.to_i128() else panic("it's below 2^127")
+      square = word.mul_mod(word.pow_mod(base, exponent, q), u64(target % i128(q)), q)
+      expect is_noticed(Chain { ..chain, target: F64(square) }, q, lane, least)
+    }
+  }
+}
+
+type OrderBits = Int where 11 <= it <= 40
+
+test "a prime is noticed with half its predecessor as the exponent, whatever the base" (
+  seed: u64,
+  base_bits: BaseBits,
+  bits: OrderBits,
+  spread: Spread,
+  lane: Lane,
+) {
+  prime = prime_below(with_bits(seed, bits) | 1, 2)
+  least = max(prime >> spread, least_candidate)
+  for round in u64(0)..20 {
+    base = with_bits(~seed +% round, base_bits)
+    if base % prime == 0 { continue }
+    is_plus = word.pow_mod(base, prime / 2, prime) != 1
+    chain = chain_for(Candidates { base, exponent: Int(prime / 2), is_plus }, least, prime)
+    expect is_noticed(chain, prime, lane, least)
+  }
+}
+
+test "so is a prime near the floats' bound, with a small base" (
+  seed: u32,
+  spread: Spread,
+  lane: Lane,
+) {
+  // About one base in 1,000 has a power of 1 or -1 with this exponent.
+  prime = prime_below(float_bound - 2000 * u64(seed) - 1999, 2000)
+  exponent = prime / 2000
+  var base: u64 = 2
+  while word.pow_mod(base, 2 * exponent, prime) != 1 { base += 1 }
+
+  is_plus = word.pow_mod(base, exponent, prime) != 1
+  least = max(prime >> spread, least_candidate)
+  chain = chain_for(Candidates { base, exponent: Int(exponent), is_plus }, least, prime)
+  expect is_noticed(chain, prime, lane, least)
 }

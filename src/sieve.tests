@@ -35,3 +35,28 @@ test "a block's set bits are listed in order, however many a byte has" (first: u
   all = List.filled_by(block_size, bit => i32(bit))
   expect positions[..count] == all.filter(bit => (block[bit / 8] >> Int(bit % 8)) & 1 == 1)
 }
+
+// This tests sieves_keep_primes, which the proof of the search takes for granted. Only a multiple
+// of a smaller prime may be ruled out.
+test "so they are for every bit of eight blocks, with any stride" (
+  first: u64,
+  stride: u64,
+  is_high: Bool,
+) {
+  start = if is_high { ~first } else { first }
+  sieve = Sieve(stride, prime_bound)
+  blocks = sieve.filled(start, [[u8(0); block_bytes]; 8])
+
+  var plain = [[u8(255); block_bytes]; 8]
+  for prime in odd_primes.filter(prime => stride % u64(prime) != 0)[..8 * sieve.groups.size] {
+    var offset = 0
+    while (i128(start) + i128(stride) * offset) % prime != 0 { offset += 1 }
+    for bit in offset..8 * block_size by prime {
+      plain[bit / block_size][bit % block_size / 8] &= ~(u8(1) << (bit % 8))
+    }
+  }
+
+  expect blocks == plain
+}
+
+expect odd_primes.all(prime => prime < prime_bound)
