@@ -72,17 +72,20 @@ pub spec fn is_certified(n: Int) -> Bool {
 
 pub spec fn published_bound() -> Int { 3_317_044_064_679 * 1_000_000_000_000 + 887_385_961_981 }
 
+// Below the paper's bound, every number is settled, and no prime is called composite.
+pub spec fn is_settled_as(n: Int, label: Label) -> Bool {
+  n >= published_bound()
+    or (label is :proved_prime and is_certified(n))
+    or (label is :composite and not is_prime(n))
+}
+
 // Labels n. A long one is tested modulo `multiple`, if it divides that and it's quicker.
 pub fn label(n: Nat, multiple: Multiple? = none) -> Label {
   require n.compare(one) > 0
 
-  // Below the paper's bound, every number is settled, and no prime is called composite.
-  claim if n.value() < published_bound() {
-    (result is :proved_prime and is_certified(n.value()))
-      or (result is :composite and not is_prime(n.value()))
-  }
+  claim is_settled_as(n.value(), result)
 
-  // Above it, only 2^p - 1 is called proved, after the Lucas-Lehmer test.
+  // Above the paper's bound, only 2^p - 1 is called proved, after the Lucas-Lehmer test.
   claim if n.value() >= published_bound() and result is :proved_prime {
     n.value() == power(2, n.bit_length()) - 1 and passes_lucas_lehmer(n.bit_length()) returned true
   }

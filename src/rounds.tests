@@ -1,15 +1,17 @@
+import big { Nat }
 import ./cyclotomic { Piece }
+import ./factors { Factors }
+import ./primality
 
-fn searched_pieces(pieces: [Piece], limit: u64) -> List<Labeled> {
-  factors = pieces.map(piece => Factors(piece.value()))
-  search_and_label(pieces.map(piece => Candidates(piece)), factors, limit)
+fn searched_pieces(pieces: [Piece], limit: u64) -> List<Progress> {
+  search_and_label(pieces.map(piece => Progress(Candidates(piece), Factors(piece.value()))), limit)
 }
 
-fn has_leaf(labeled: Labeled, leaf: u64) -> Bool { labeled.factors.parts.has(Nat.from_u64(leaf)) }
+fn has_leaf(found: Progress, leaf: u64) -> Bool { found.factors.parts.has(Nat.from_u64(leaf)) }
 
 // Each label has to be the one that its leaf gets by itself.
-fn has_own_labels(labeled: Labeled) -> Bool {
-  labeled.labels == labeled.factors.parts.map(part => primality.label(part))
+fn has_own_labels(found: Progress) -> Bool {
+  found.labels == found.factors.parts.map(part => primality.label(part))
 }
 
 // Each base has this order modulo the prime, which is the last candidate of a round or the first.
@@ -41,7 +43,7 @@ test "a piece that was labeled in one round, and is split in the next, is labele
   // The first round finds 83, and the second 2,526,913. Only new labels can then end the search.
   labeled = searched_pieces([Piece { base: 3, order: 41 }], u64.max_value())[0]
   expect labeled.factors.parts.map(part => part.decimal()) == ["83", "2526913", "86950696619"]
-  expect labeled.labels == [:proved_prime, :proved_prime, :proved_prime]
+  expect labeled.labels == some([:proved_prime, :proved_prime, :proved_prime])
 }
 
 test "a piece that has only primes left doesn't end the search of the others" {
@@ -50,7 +52,7 @@ test "a piece that has only primes left doesn't end the search of the others" {
   found = searched_pieces(orders.map(order => Piece { base: 2, order }), 2_000_000)
   for at, order in orders {
     expect found[at].factors.whole == Piece { base: 2, order }.value() and has_own_labels(found[at])
-    expect found[at].labels.size == match order {
+    expect found[at].factors.parts.size == match order {
       5 => 1
       53 => 3
       else => 2

@@ -2,6 +2,7 @@
 //
 // The Jacobi symbol (base/q) is a product of two. The base's primes that divide the stride give the
 // same symbol all along a progression. The rest of the base, which is its period, gives a pattern.
+import ./number { Base }
 import ./orders { symbol }
 import ./primes { divides, is_prime }
 import ./sieve { Block, block_bytes, block_size, is_set }
@@ -99,7 +100,7 @@ pub simd fn Squares.apply(self, selection: Selection, first: u64, edit block: Bl
 // This is only tested, since it rests on quadratic reciprocity: the symbol that's worked out for a
 // progression is that of each of its primes, and selecting that symbol keeps them.
 pub spec fn squares_keep_primes() -> Bool {
-  every base: u64, stride: u64, count: u64 {
+  every base: Base, stride: u64, count: u64 {
     if stride % 8 == 0 and Squares.of(base, stride, count) returns some(squares) {
       squares.keeps_primes(base, stride)
     }

@@ -1,33 +1,49 @@
 // Builds the factor tree: the number, then its pieces, then their factors.
+part proofs/tree
+
 import big { Nat }
 import parallel
 import ./candidates { Candidates }
 import ./cyclotomic { Piece, phi }
-import ./factors { Factors, is_product_of_some, product, product_is_kept, products_join }
+import ./factors {
+  Factors, is_apart, parts_divide_product, is_product_of_some, product, keeps_products,
+  keeps_products_of_both, products_are_kept, products_join,
+}
 import ./known
 import ./number { Number }
 import ./primality { Label }
-import ./primes { divides }
+import ./primes { divides, is_prime }
+import ./progress { Progress, are_labels_of, have_no_factor_up_to, hides_only_hits }
 import ./rounds
+import ./search { kernels_miss_nothing }
 import ./shares { share_out }
 
 pub data Tree { number: Number, limit: u64, branches: List<Branch> }
 
 // A piece, its factors, and a label for each of those.
-pub data Branch { piece: Piece, factors: Factors, labels: List<Label> }
-  where labels.size == factors.parts.size
+pub type Branch {
+  pub readonly piece: Piece,
+  pub readonly factors: Factors,
+  pub readonly labels: List<Label>,
+} where labels.size == factors.parts.size
+  // Its leaves multiply to the cyclotomic value that it's named for.
+  claim @factors.whole.value() == phi(@piece.base, @piece.order)
+  // Each leaf has its own label.
+  claim are_labels_of(@labels, Candidates(@piece), @factors.parts)
 
 // Uses the known factors, and finds every prime factor up to `limit`.
 pub fn factor(number: Number, known_factors: [Nat], limit: u64) -> Tree {
   // The leaves multiply back to exactly the number.
   claim if succeeds {
-    result.number == number and product_of_leaves(result.branches) == number.exact()
+    result.number == number
+      and result.limit == limit
+      and product_of_leaves(result.branches) == number.exact()
   }
 
-  // Each branch's leaves multiply to the cyclotomic value that it's named for.
-  claim if succeeds {
+  // No composite leaf has a factor up to the limit.
+  claim if succeeds and kernels_miss_nothing() {
     every branch in result.branches {
-      product(branch.factors.parts) == phi(branch.piece.base, branch.piece.order)
+      have_no_factor_up_to(limit, branch.labels, branch.factors.parts)
     }
   }
 
@@ -44,39 +60,61 @@ pub fn factor(number: Number, known_factors: [Nat], limit: u64) -> Tree {
   known.check(known_factors, number.value())
 
   pieces = cyclotomic.pieces(number)
-  values = parallel.map(pieces, piece => piece.value())
-
-  proof values_multiply_to_pieces(values, pieces)
-  shares = parallel.filled_by(known_factors.size, at => share_out(known_factors[at], values))
-  factors = parallel.filled_by(pieces.size, at => {
-    first_factors(pieces[at], values[at], shares.map(row => row[at]))
-  })
-
-  found = rounds.search_and_label(pieces.map(piece => Candidates(piece)), factors, limit)
-  branches = List.filled_by(pieces.size, at => Branch {
-    piece: pieces[at],
-    factors: found[at].factors,
-    labels: found[at].labels,
-  })
+  started = start(pieces, known_factors)
+  found = rounds.search_and_label(started, limit)
+  branches = List.filled_by(pieces.size, at => Branch(pieces[at], found[at]))
 
   proof leaves_multiply_to_pieces(branches, pieces)
-  prove every index in 0..known_factors.size {
-    is_product_of_some(known_factors[index].value(), all_leaves(branches))
-  } by {
-    prove every at in 0..branches.size {
-      is_product_of_some(shares[index][at].value(), branches[at].factors.parts)
-    } by {
-      prove shares.map(row => row[at])[index] == shares[index][at]
-      product_is_kept(shares[index][at].value(), branches[at].factors.parts, factors[at].parts)
-    }
-
-    shares_multiply(shares[index], branches)
-  }
-
+  proof known_factors_stay(known_factors, started, branches)
   Tree { number, limit, branches }
 }
 
-spec fn product_of_leaves(branches: [Branch]) -> Int {
+// Works out the pieces, and shares the known factors out among them.
+fn start(pieces: [Piece], known_factors: [Nat]) -> List<Progress> {
+  proved require every given in known_factors {
+    divides(given.value(), cyclotomic.product_of_pieces(pieces))
+  }
+
+  claim result.size == pieces.size
+  claim every at, piece in pieces { is_for(result[at], piece) }
+  claim every given in known_factors { is_product_of_some(given.value(), all_parts(result)) }
+
+  values = parallel.map(pieces, piece => piece.value())
+  proof values_multiply_to_pieces(values, pieces)
+  shares = parallel.filled_by(known_factors.size, at => share_out(known_factors[at], values))
+  started = parallel.filled_by(pieces.size, at => {
+    first_factors(pieces[at], values[at], shares.map(row => row[at]))
+  })
+
+  prove every index in 0..known_factors.size {
+    is_product_of_some(known_factors[index].value(), all_parts(started))
+  } by {
+    prove every at in 0..pieces.size { shares.map(row => row[at])[index] == shares[index][at] }
+    shares_multiply(shares[index], started)
+  }
+
+  started
+}
+
+fn Branch.new(piece: Piece, found: Progress) -> Branch {
+  proved require is_for(found, piece)
+  claim result.piece == piece and result.factors == found.factors
+  claim every limit: u64 {
+    if found.is_searched_to(limit) {
+      have_no_factor_up_to(limit, result.labels, result.factors.parts)
+    }
+  } by {
+    found.composites_have_no_small_factor(limit)
+  }
+
+  Branch {
+    piece,
+    factors: found.factors,
+    labels: found.labels else panic("the search labels every piece"),
+  }
+}
+
+pub spec fn product_of_leaves(branches: [Branch]) -> Int {
   last = branches.last() else return 1
   product_of_leaves(branches[..branches.size - 1]) * product(last.factors.parts)
 }
@@ -86,60 +124,28 @@ spec fn all_leaves(branches: [Branch]) -> [Nat] {
   all_leaves(branches[..branches.size - 1]) + last.factors.parts
 }
 
-proof fn values_multiply_to_pieces(values: [Nat], pieces: [Piece]) {
-  require values.size == pieces.size
-  require every at, piece in pieces { values[at].value() == phi(piece.base, piece.order) }
-  claim product(values) == cyclotomic.product_of_pieces(pieces)
-
-  if pieces.size > 0 {
-    values_multiply_to_pieces(values[..pieces.size - 1], pieces[..pieces.size - 1])
-  }
-}
-
-proof fn shares_multiply(shares: [Nat], branches: [Branch]) {
-  require shares.size == branches.size
-  require every at, branch in branches {
-    is_product_of_some(shares[at].value(), branch.factors.parts)
-  }
-
-  claim is_product_of_some(product(shares), all_leaves(branches))
-
-  if shares.size > 0 {
-    last = shares.size - 1
-    shares_multiply(shares[..last], branches[..last])
-    products_join(
-      product(shares[..last]),
-      all_leaves(branches[..last]),
-      shares[last].value(),
-      branches[last].factors.parts,
-    )
-  }
-}
-
-proof fn leaves_multiply_to_pieces(branches: [Branch], pieces: [Piece]) {
-  require branches.size == pieces.size
-  require every at, branch in branches {
-    product(branch.factors.parts) == phi(pieces[at].base, pieces[at].order)
-  }
-
-  claim product_of_leaves(branches) == cyclotomic.product_of_pieces(pieces)
-
-  if pieces.size > 0 {
-    leaves_multiply_to_pieces(branches[..pieces.size - 1], pieces[..pieces.size - 1])
-  }
-}
-
-// Returns the factors that take no search.
-fn first_factors(piece: Piece, value: Nat, shares: [Nat]) -> Factors {
+// Splits off the factors that take no search.
+fn first_factors(piece: Piece, value: Nat, shares: [Nat]) -> Progress {
+  proved require value.value() == phi(piece.base, piece.order)
   proved require every share in shares { divides(share.value(), value.value()) }
-  claim result.whole == value
-  claim every share in shares { is_product_of_some(share.value(), result.parts) }
+  claim is_for(result, piece)
+  claim every share in shares { is_product_of_some(share.value(), result.factors.parts) }
 
+  form = Candidates(piece)
+  exceptions = form.exceptional_primes()
   var factors = Factors(value)
-  for prime in Candidates(piece).exceptional_primes() {
+  for at, prime in exceptions {
+    invariant factors.whole == value
+    invariant every done: u64 {
+      if is_prime(done) and (any earlier in exceptions[..at] { earlier == done }) {
+        is_apart(done, factors.parts)
+      }
+    }
+
     factors.divide_out(Nat.from_u64(u64(prime)))
   }
 
+  prove hides_only_hits(form, factors.parts) by { parts_divide_product(factors.parts) }
   known.apply(shares, edit factors)
-  factors
+  Progress(form, factors)
 }

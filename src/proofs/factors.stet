@@ -175,3 +175,78 @@ pub proof fn products_join(a: Int, first: [Nat], b: Int, second: [Nat]) {
     }
   }
 }
+
+pub proof fn parts_divide_product(parts: [Nat]) {
+  claim every prime: u64 { is_apart(prime, parts) or divides(prime, product(parts)) } by {
+    if parts.last() is some(last) {
+      others = parts[..parts.size - 1]
+      parts_divide_product(others)
+      if divides(prime, last.value()) {
+        primes.divides_multiple(prime, last.value(), product(others))
+      }
+
+      if divides(prime, product(others)) {
+        primes.divides_multiple(prime, product(others), last.value())
+      }
+    }
+  }
+}
+
+// Which part of n comes from the second list, if n is a product of some of both.
+spec fn second_share(n: Int, first: [Nat], second: [Nat]) -> Int {
+  decreases second.size
+
+  last = second.last() else return 1
+  others = second[..second.size - 1]
+  if is_product_of_some(n, first + others) or last.value() == 0 {
+    return second_share(n, first, others)
+  }
+
+  second_share(n / last.value(), first, others) * last.value()
+}
+
+proof fn products_split(n: Int, first: [Nat], second: [Nat]) {
+  require is_product_of_some(n, first + second)
+  decreases second.size
+
+  spec share = second_share(n, first, second)
+  claim divides(share, n)
+    and is_product_of_some(share, second)
+    and is_product_of_some(n / share, first)
+
+  if second.last() is some(last) {
+    others = second[..second.size - 1]
+    prove first + second == first + others + [last]
+    with_last(n, first + others, last)
+    if is_product_of_some(n, first + others) {
+      products_split(n, first, others)
+    } else {
+      inner = second_share(n / last.value(), first, others)
+      products_split(n / last.value(), first, others)
+      primes.divides_by_each(n, last.value(), inner)
+      primes.multiple_is_divisible(last.value(), inner, share)
+    }
+  }
+}
+
+pub proof fn keeps_products_of_both(
+  first_finer: [Nat],
+  first: [Nat],
+  second_finer: [Nat],
+  second: [Nat],
+) {
+  require keeps_products(first_finer, first), keeps_products(second_finer, second)
+  claim keeps_products(first_finer + second_finer, first + second)
+
+  prove every n: Whole {
+    if is_product_of_some(n.value, first + second) {
+      is_product_of_some(n.value, first_finer + second_finer)
+    }
+  } by {
+    share = second_share(n.value, first, second)
+    products_split(n.value, first, second)
+    product_is_kept(n.value / share, first_finer, first)
+    product_is_kept(share, second_finer, second)
+    products_join(n.value / share, first_finer, share, second_finer)
+  }
+}
