@@ -1,54 +1,146 @@
 // Draws a factor tree as text.
-import big { Nat }
-import ./tree { Branch, Tree }
+import big { Nat, power }
+import ./factors { product }
+import ./primality { Label }
+import ./tree { Branch, Tree, product_of_leaves }
 
 const label_width = "probably prime".size
 
 // A leaf with more digits than this is hard to size up by eye, so its line says how many it has.
 const short_digits = 12
 
-pub fn draw(tree: Tree) -> Text {
-  var out = "{tree.number.formula()}  ({digit_count(tree.number.value())})\n"
+// A line of the drawing. `start` is its part of the tree's outline, and a piece's name if it has
+// one.
+data Line { start: Text, leaf: Leaf? }
 
-  // Φ1(2) is 1, so it has no leaves.
-  branches = tree.branches.filter(branch => not branch.labels.is_empty())
-  for index, branch in branches {
-    is_last = index == branches.size - 1
-    out.add("{fork(is_last)}{branch.piece.name()}\n")
-    lines = leaf_lines(branch)
-    for at, line in lines {
-      out.add("{if is_last { "   " } else { "│  " }}{fork(at == lines.size - 1)}{line}\n")
+// A factor that's repeated gets one line, as a power.
+data Leaf { value: Nat, repeats: Size, label: Label }
+
+pub fn draw(tree: Tree) -> Text {
+  // Each line is drawn once, in order, and there's nothing else between the heading and the
+  // summary.
+  claim result
+    == heading(tree) + lines_of(tree).flat_map(line => line.text().bytes) + summary(tree) + "\n"
+
+  lines = lines_of(tree)
+  var out = heading(tree)
+  for line in lines { out.add(line.text()) }
+  out + summary(tree) + "\n"
+}
+
+fn heading(tree: Tree) -> Text {
+  "{tree.number.formula()}  ({digit_count(tree.number.value())})\n"
+}
+
+spec fn product_of_lines(lines: [Line]) -> Int {
+  last = lines.last() else return 1
+  product_of_lines(lines[..lines.size - 1])
+    * if last.leaf is some(leaf) { power(leaf.value.value(), leaf.repeats) } else { 1 }
+}
+
+spec fn product_of_powers(leaves: [Leaf]) -> Int {
+  last = leaves.last() else return 1
+  product_of_powers(leaves[..leaves.size - 1]) * power(last.value.value(), last.repeats)
+}
+
+// Whether it's one of the branch's leaves, with the label that it has there.
+spec fn Leaf.is_from(self, branch: Branch) -> Bool {
+  @repeats >= 1
+    and any at, part in branch.factors.parts { part == @value and branch.labels[at] == @label }
+}
+
+fn lines_of(tree: Tree) -> List<Line> {
+  // The leaves that are drawn multiply to what the tree's leaves do, and have their labels.
+  claim product_of_lines(result) == product_of_leaves(tree.branches)
+  claim every line in result {
+    if line.leaf is some(leaf) {
+      any branch in tree.branches { leaf.is_from(branch) }
     }
   }
 
-  out + summary(tree) + "\n"
+  // Φ1(2) is 1, so it has no leaves.
+  last = tree.branches.find_last_where(branch => not branch.labels.is_empty())
+  var lines = List<Line>()
+  for index, branch in tree.branches {
+    invariant product_of_lines(lines) == product_of_leaves(tree.branches[..index])
+    invariant every line in lines {
+      if line.leaf is some(leaf) {
+        any each in tree.branches { leaf.is_from(each) }
+      }
+    }
+
+    if branch.labels.is_empty() { continue }
+    is_last = index == last
+    lines.push(Line { start: "{fork(is_last)}{branch.piece.name()}", leaf: none })
+
+    leaves = leaves_of(branch)
+    for at, leaf in leaves {
+      invariant product_of_lines(lines)
+        == product_of_leaves(tree.branches[..index]) * product_of_powers(leaves[..at])
+      invariant every line in lines {
+        if line.leaf is some(drawn) {
+          any each in tree.branches { drawn.is_from(each) }
+        }
+      }
+
+      start = "{if is_last { "   " } else { "│  " }}{fork(at == leaves.size - 1)}"
+      lines.push(Line { start, leaf })
+    }
+  }
+
+  lines
 }
 
 fn fork(is_last: Bool) -> Str {
   if is_last { "└─ " } else { "├─ " }
 }
 
-// A factor that's repeated gets one line, as a power.
-fn leaf_lines(branch: Branch) -> List<Text> {
-  parts = branch.factors.parts
-  var lines = List<Text>()
-  for at, part in parts {
-    if at > 0 and parts[at - 1] == part { continue }
-    digits = part.decimal()
-    repeats = parts.count(other => other == part)
+fn leaves_of(branch: Branch) -> List<Leaf> {
+  claim product_of_powers(result) == product(branch.factors.parts)
+  claim every leaf in result { leaf.is_from(branch) }
 
-    var line = "{branch.labels[at].text.pad_end(label_width)}  {digits}"
-    if repeats > 1 { line.add("^{repeats}") }
-    if digits.size > short_digits { line.add("  ({digit_count(part)})") }
-    lines.push(line)
+  var leaves = List<Leaf>()
+  for at, value in branch.factors.parts {
+    invariant product_of_powers(leaves) == product(branch.factors.parts[..at])
+    invariant every leaf in leaves { leaf.is_from(branch) }
+
+    if leaves.last() is some(last) and last.value == value {
+      leaves[leaves.size - 1].repeats += 1
+    } else {
+      leaves.push(Leaf { value, repeats: 1, label: branch.labels[at] })
+    }
   }
 
-  lines
+  leaves
+}
+
+fn Line.text(self) -> Text {
+  // After its label, a leaf is written out in full, with its exponent unless that's 1.
+  claim if @leaf is some(leaf) {
+    exponent = if leaf.repeats > 1 { "^" + decimal(leaf.repeats) } else { "" }
+    written =
+      @start + leaf.label.text.pad_end(label_width) + "  " + decimal(leaf.value.value()) + exponent
+    result == written + "\n" or result == written + "  (" + digit_count(leaf.value) + ")\n"
+  }
+
+  leaf = @leaf else return "{@start}\n"
+  digits = leaf.value.decimal()
+  var line = "{@start}{leaf.label.text.pad_end(label_width)}  {digits}"
+  if leaf.repeats > 1 { line.add("^{leaf.repeats}") }
+  if digits.size > short_digits { line.add("  ({digit_count(leaf.value)})") }
+  line + "\n"
 }
 
 fn digit_count(n: Nat) -> Text { n.decimal().size.with_noun("digit", "digits") }
 
 fn summary(tree: Tree) -> Text {
+  // It only says so outright if every leaf is a proved prime.
+  claim if result == "Fully factored." {
+    every branch in tree.branches {
+      every label in branch.labels { label is :proved_prime }
+    }
+  }
+
   labels = tree.branches.flat_map(branch => branch.labels)
   composites = labels.count(label => label is :composite)
   if labels.is_empty() { return "The number is 1, which has no prime factors." }

@@ -29,6 +29,23 @@ fn Options.number(self) -> Number {
 }
 
 fn main() -> u8 {
+  // The tree is worked out for the number, the factors and the limit on the command line.
+  claim before tree.factor(number, known, limit) {
+    any cli.read<Options>(_, _, _, _, _) returned given {
+      number.base == given.base
+        and number.exponent == given.exponent
+        and (number.form is :plus_one) == given.plus
+        and (number.form is :repunit) == given.repunit
+        and known == given.known.map(factor => factor.value)
+        and limit == given.limit.value
+    }
+  }
+
+  // Nothing is drawn or printed until there's a tree, and then what's printed is its drawing.
+  claim before io.with_stdout(_) { tree.factor returned _ }
+  claim if tree.factor failed _ { result == 1 and io.printed() == "" }
+  claim every tree.factor returned found { result != 0 or io.printed() == drawing.draw(found) }
+
   options = cli.read<Options>("cyclo") catch e { return cli.report(e) }
   number = options.number()
   factored = tree.factor(
