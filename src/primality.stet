@@ -1,8 +1,8 @@
 // Decides what can honestly be said about whether a number is prime.
-part proofs/primality
+part proofs/primality, proofs/lucas
 
 import big { Nat, power }
-import ./modular { LongDivision, Modular }
+import ./modular { LongDivision, Modular, less_modulo }
 import ./number { Base }
 import ./orders
 import ./primes { divides, is_prime }
@@ -92,7 +92,15 @@ pub fn label(n: Nat, multiple: Multiple? = none) -> Label {
 
   // A probable prime has passed both halves of the Baillie-PSW test.
   claim if result is :probably_prime {
-    passes_strong_test(n, 2) returned true and passes_lucas_test(n) returned true
+    passes_strong_test(n, 2) returned true and passes_lucas_test_with(n) returned true
+  }
+
+  // A number that's called composite has a factor, or has failed a test.
+  claim if result is :composite {
+    not is_prime(n.value())
+      or passes_strong_test(n) returned false
+      or passes_lucas_test(n) returned false
+      or is_mersenne_prime(n) returned false
   }
 
   if n.to_u64() is some(small) {
@@ -195,9 +203,35 @@ fn is_mersenne_prime(n: Nat) -> Bool {
   }
 }
 
+// The Lucas-Lehmer sequence, which is 4, 14, 194 and so on.
+spec fn lucas_lehmer(index: Int) -> Int {
+  if index <= 0 { 4 } else { lucas_lehmer(index - 1) * lucas_lehmer(index - 1) - 2 }
+}
+
 fn passes_lucas_lehmer(bits: Int, modulo: any Modular) -> Bool {
+  spec n = modulo.proved_modulus()
+  claim if n > 2 and bits >= 2 { result == divides(n, lucas_lehmer(bits - 2)) }
+
   var s = modulo.residue(Nat.from_u64(4))
-  for _ in 2..bits { modulo.square(edit s, 1, 2) }
+  proof if n > 2 { starts_as(4, n) }
+  for step in 2..bits {
+    invariant if n > 2 { is_residue(modulo.meaning(s), lucas_lehmer(step - 2), n) }
+
+    proof if n > 2 {
+      product_less(
+        modulo.meaning(s),
+        lucas_lehmer(step - 2),
+        modulo.meaning(s),
+        lucas_lehmer(step - 2),
+        2,
+        n,
+      )
+    }
+
+    modulo.square(edit s, 1, 2)
+  }
+
+  proof if n > 2 and bits >= 2 { residue_is(modulo.meaning(s), lucas_lehmer(bits - 2), 0, n) }
   modulo.value(s).is_zero()
 }
 
@@ -280,30 +314,98 @@ fn passes_strong_test(n: Nat, base: u64, modulo: any Modular) -> Bool {
   true
 }
 
-// The extra strong Lucas test with Baillie's parameters, which every odd prime passes. It follows
-// the sequence V(0) = 2, V(1) = p, V(k + 1) = p V(k) - V(k - 1), modulo n.
+// The Lucas sequence V.
+spec fn lucas(p: Int, k: Int) -> Int {
+  decreases k
+
+  if k <= 0 { 2 } else if k == 1 { p } else { p * lucas(p, k - 1) - lucas(p, k - 2) }
+}
+
+// The extra strong Lucas test, with n + 1 = odd * 2^twos. The companion sequence U is 0 exactly
+// where 2 V(k + 1) = p V(k).
+spec fn is_lucas_probable_prime(n: Int, p: Int) -> Bool {
+  odd = odd_part(n + 1)
+  is_u_zero = divides(n, 2 * lucas(p, odd + 1) - p * lucas(p, odd))
+  (is_u_zero and (divides(n, lucas(p, odd) - 2) or divides(n, lucas(p, odd) + 2)))
+    or any times in 0..twos_in(n + 1) - 1 { divides(n, lucas(p, odd * power(2, times))) }
+}
+
+// The extra strong Lucas test with Baillie's parameters, which every odd prime passes.
 fn passes_lucas_test(n: Nat, modulo: any Modular) -> Bool {
   p = lucas_parameter(n) else return false
+  passes_lucas_test_with(n, u32(p), modulo)
+}
+
+fn passes_lucas_test_with(n: Nat, p: u32, modulo: any Modular) -> Bool {
+  spec is_exact = n.value() > 2 and 0 < p <= n.value() and modulo.proved_modulus() == n.value()
+  claim if is_exact { result == is_lucas_probable_prime(n.value(), p) }
+
   two = Nat.from_u64(2)
   (odd, twos) = split_off_twos(n.add(one))
 
   // These are V(k) and V(k + 1), where k is the bits of `odd` that have been read.
   var v = modulo.residue(two), next = modulo.residue(Nat.from_u64(p))
+  proof if is_exact {
+    starts_as(2, n.value())
+    starts_as(p, n.value())
+  }
+
   for bit in reverse 0..odd.bit_length() {
+    invariant if is_exact {
+      are_neighbors(
+        modulo.meaning(v),
+        modulo.meaning(next),
+        p,
+        odd.value() / power(2, bit),
+        n.value(),
+      )
+    }
+
+    proof big.division_by_product(odd.value(), power(2, bit), 2)
+    proof if is_exact {
+      ladder_step(
+        modulo.meaning(v),
+        modulo.meaning(next),
+        p,
+        odd.value() / power(2, bit + 1),
+        n.value(),
+      )
+    }
+
     if odd.has_bit(bit) {
-      modulo.multiply(edit v, next, u32(p))
+      modulo.multiply(edit v, next, p)
       modulo.square(edit next, 1, 2)
     } else {
-      modulo.multiply(edit next, v, u32(p))
+      modulo.multiply(edit next, v, p)
       modulo.square(edit v, 1, 2)
     }
   }
 
-  // The companion sequence U is 0 exactly where 2 V(k + 1) = p V(k).
   last = reduce(modulo.value(v), n)
-  is_u_zero = reduce(modulo.value(next).mul(two), n) == reduce(last.mul(Nat.from_u64(p)), n)
-  if is_u_zero and (last == two or last.add(two) == n) { return true }
-  for _ in 1..twos {
+  doubled = reduce(modulo.value(next).mul(two), n)
+  is_u_zero = doubled.compare(reduce(last.mul(Nat.from_u64(p)), n)) == 0
+  proof if is_exact {
+    ladder_ends(modulo.meaning(v), modulo.meaning(next), p, odd.value(), n.value())
+  }
+
+  if is_u_zero and (last.compare(two) == 0 or last.add(two).compare(n) == 0) { return true }
+
+  for times in 0..twos - 1 {
+    spec k = odd.value() * power(2, times)
+
+    invariant if is_exact {
+      is_residue(modulo.meaning(v), lucas(p, k), n.value()) and every earlier in 0..times {
+        not divides(n.value(), lucas(p, odd.value() * power(2, earlier)))
+      }
+    }
+
+    proof if is_exact {
+      residue_is(modulo.meaning(v), lucas(p, k), 0, n.value())
+      lucas_doubles(p, k)
+      product_less(modulo.meaning(v), lucas(p, k), modulo.meaning(v), lucas(p, k), 2, n.value())
+      prove odd.value() * power(2, times + 1) == 2 * k
+    }
+
     if reduce(modulo.value(v), n).is_zero() { return true }
     modulo.square(edit v, 1, 2)
   }

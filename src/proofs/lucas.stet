@@ -1,0 +1,85 @@
+// Why the Lucas tests follow their sequences.
+part of primality
+
+// Whether x is what's left of a whole number modulo n.
+spec fn is_residue(x: Int, whole: Int, n: Int) -> Bool {
+  0 <= x < n and big.is_congruent(x, whole, n)
+}
+
+proof fn starts_as(whole: Int, n: Int) {
+  require whole >= 0, n > 0
+  claim is_residue(whole % n, whole, n)
+
+  big.congruent_to_remainder(whole, n)
+}
+
+proof fn residue_is(x: Int, whole: Int, wanted: Int, n: Int) {
+  require is_residue(x, whole, n), 0 <= wanted < n
+  claim (x == wanted) == divides(n, whole - wanted)
+
+  primes.divides_sum(n, x - whole, whole - wanted)
+}
+
+proof fn product_less(x: Int, a: Int, y: Int, b: Int, less: Int, n: Int) {
+  require is_residue(x, a, n), is_residue(y, b, n), 0 < less <= n
+  claim is_residue(less_modulo(x * y, less, n), a * b - less, n)
+
+  sum = x * y + n - less
+  big.congruent_products(x, a, y, b, n)
+  primes.divides_sum(n, n, x * y - a * b)
+  big.congruent_to_remainder(sum, n)
+  big.congruence_is_transitive(sum % n, sum, a * b - less, n)
+}
+
+proof fn lucas_doubles(p: Int, k: Int) {
+  require k >= 0
+  decreases k
+
+  spec (v, next) = (lucas(p, k), lucas(p, k + 1))
+  claim lucas(p, 2 * k) == v * v - 2
+  claim lucas(p, 2 * k + 1) == v * next - p
+  claim lucas(p, 2 * k + 2) == next * next - 2
+
+  if k > 0 {
+    before = lucas(p, k - 1)
+    lucas_doubles(p, k - 1)
+    prove next == p * v - before
+    prove lucas(p, 2 * k) == p * lucas(p, 2 * k - 1) - lucas(p, 2 * k - 2)
+    prove lucas(p, 2 * k + 1) == p * lucas(p, 2 * k) - lucas(p, 2 * k - 1)
+    prove lucas(p, 2 * k + 2) == p * lucas(p, 2 * k + 1) - lucas(p, 2 * k)
+  }
+}
+
+spec fn are_neighbors(v: Int, next: Int, p: Int, k: Int, n: Int) -> Bool {
+  is_residue(v, lucas(p, k), n) and is_residue(next, lucas(p, k + 1), n)
+}
+
+proof fn ladder_step(v: Int, next: Int, p: Int, k: Int, n: Int) {
+  require are_neighbors(v, next, p, k, n), k >= 0, 0 < p <= n, n > 2
+
+  spec middle = less_modulo(v * next, p, n)
+  claim are_neighbors(less_modulo(v * v, 2, n), middle, p, 2 * k, n)
+  claim are_neighbors(middle, less_modulo(next * next, 2, n), p, 2 * k + 1, n)
+
+  lucas_doubles(p, k)
+  product_less(v, lucas(p, k), v, lucas(p, k), 2, n)
+  product_less(v, lucas(p, k), next, lucas(p, k + 1), p, n)
+  product_less(next, lucas(p, k + 1), next, lucas(p, k + 1), 2, n)
+}
+
+proof fn ladder_ends(v: Int, next: Int, p: Int, k: Int, n: Int) {
+  require are_neighbors(v, next, p, k, n), p >= 0, n > 2
+  claim (v == 2) == divides(n, lucas(p, k) - 2) and (v + 2 == n) == divides(n, lucas(p, k) + 2)
+  claim (next * 2 % n == v * p % n) == divides(n, 2 * lucas(p, k + 1) - p * lucas(p, k))
+
+  residue_is(v, lucas(p, k), 2, n)
+  residue_is(v, lucas(p, k), n - 2, n)
+  primes.divides_sum(n, -n, lucas(p, k) + 2)
+
+  (left, right) = (next * 2 % n, v * p % n)
+  (first, second) = ((next - lucas(p, k + 1)) / n, (v - lucas(p, k)) / n)
+  difference = 2 * lucas(p, k + 1) - p * lucas(p, k)
+  times = 2 * first - p * second - next * 2 / n + v * p / n
+  primes.multiple_is_divisible(n, times, left - right - difference)
+  primes.divides_sum(n, left - right - difference, difference)
+}
