@@ -5,6 +5,7 @@
 // base that floats can reduce directly.
 import big { Integer, Nat }
 import ./candidates { Candidates }
+import ./primes
 
 // Floats are exact enough for candidates from least_candidate to float_bound, as long as each
 // quotient by a candidate is at most float_bound too.
@@ -55,6 +56,8 @@ pub fn Chain.of(candidates: Candidates, least: u64, most: u64) -> Chain? {
 fn to_float(n: Integer) -> F64 { n.to_float() else panic("it's below 2^151") }
 
 fn Reach.new(base: u64, least: u64, most: u64) -> Reach {
+  claim result.factor >= 1
+
   (base_bits, least_bits) = (F64(base).log2(), F64(least).log2())
   quotient_bits = F64(float_bound).log2()
 
@@ -87,13 +90,33 @@ fn times_within(bits: F64, part: F64) -> Int {
 // A chain, as powers of the base. Its factors are from last to first.
 data Route { head: Int, factors: List<Int>, extra: Int, cost: Int }
 
+// The power that comes of starting at `head`, and squaring before each factor.
+spec fn power_reached(head: Int, factors: [Int]) -> Int {
+  decreases factors.size
+
+  first = factors.last() else return head
+  power_reached(2 * head + first, factors[..factors.size - 1])
+}
+
 fn Reach.route(self, exponent: Int, extra: Int) -> Route {
+  proved require exponent >= 0 and extra >= 0 and (exponent + extra) % 2 == 0 and @factor >= 1
+
+  // Its last squaring lands exactly on the power that's tested, times the target.
+  claim result.extra == extra and 2 * power_reached(result.head, result.factors) == exponent + extra
+
+  // Its head is one that floats can reduce.
+  claim result.head <= @narrow or @least_wide <= result.head <= @wide
+
   // One factor clears as many of the low bits as it can.
   window = 1 << ((@factor + 1).bit_width() - 1)
+  prove window % 2 == 0
 
   var head = (exponent + extra) / 2, factors = List<Int>(), cost = 0
   while head > @narrow and not (@least_wide <= head <= @wide) {
+    invariant head >= 0 and 2 * power_reached(head, factors) == exponent + extra
+
     factor = if head % 2 == 1 { head % window } else { 0 }
+    prove (head - factor) % 2 == 0 by { primes.divides_multiple(2, window, head / window) }
     factors.push(factor)
     cost += if factor == 0 { product_cost } else { 2 * product_cost }
     head = (head - factor) / 2
