@@ -29,6 +29,10 @@ pub type Residue { digits: List<Row>, norm: F64 }
 
 // Returns none if the base is too large to be cut into digits, or the exponent is too small.
 pub fn Ring.of(base: Base, exponent: Size, is_plus: Bool) -> Ring? {
+  claim if result is some(ring) {
+    ring.modulus.value() == big.power(base, exponent) + if is_plus { 1 } else { -1 }
+  }
+
   var size = fourier.fewest_rows
   while 8 * size <= exponent {
     digit_bits = F64(exponent / (8 * size)) * F64(base).log2()

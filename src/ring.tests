@@ -56,3 +56,43 @@ test "a residue with only large digits is multiplied the long way" {
 expect Ring.of(2, 127, false) is none and Ring.of(2, 300, false) is none
 expect Ring.of(1_000_003, 1000, false) is none
 expect Ring.of(10, 10_007, false)?.digit_count() == 2048
+
+// Returns the last ring that has as many digits as the one for this exponent. Its digits are the
+// largest that the size allows.
+fn fullest_ring(base: Base, exponent: Size, is_plus: Bool) -> Ring? {
+  count = (try Ring.of(base, exponent, is_plus)).digit_count()
+  var fits = exponent
+  for bit in reverse 0..exponent.bit_width() + 1 {
+    if Ring.of(base, fits + (1 << bit), is_plus)?.digit_count() == count { fits += 1 << bit }
+  }
+
+  Ring.of(base, fits, is_plus)
+}
+
+test "so they are with the largest digits that each size of ring takes" {
+  set_time_limit(120s)
+  (base, bits) = (each(u64(2), 3, 10, 99), each(1500, 6000, 24_000))
+  ring = fullest_ring(base, bits / base.bit_width(), each(false, true)) else panic("it fits")
+  check_products(ring, random_below(ring, 1), random_below(ring, 2), 64, u32.max_value())
+}
+
+test "so they are for a large base, where each digit is one place" {
+  ring = Ring.of(each(u64(1021), 65_537, 1_000_003), each(128, 256), each(false, true))
+    else panic("it fits")
+  check_products(ring, random_below(ring, 1), random_below(ring, 2), 64, 2)
+}
+
+// The norm decides whether a transform is safe, so it mustn't be out of date.
+test "a residue's norm is the sum of its digits' squares" (
+  base: SmallBase,
+  is_plus: Bool,
+  seed: u64,
+) {
+  ring = Ring.of(base, 2000 / base.bit_width(), is_plus) else panic("it's long enough")
+  var x = ring.residue(random_below(ring, seed))
+  for _ in 0..3 {
+    norm = x.digits[..ring.places.size].sum(row => times(row, row).sum())
+    expect (x.norm - norm).abs() <= 1e-9 * norm
+    ring.square(edit x, 41, 2)
+  }
+}
