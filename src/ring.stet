@@ -95,6 +95,9 @@ pub Ring is Modular {
   fn value(self, x: Residue) -> Nat { @from_digits(x) }
 
   fn square(self, edit x: Residue, multiplier: Multiplier, less: u32) {
+    // No transform is given digits that it might round wrongly.
+    claim if (old x).norm > @room { Transform.square never called }
+
     if x.norm > @room {
       x = @long_product(x, x, multiplier, less)
     } else {
@@ -104,7 +107,9 @@ pub Ring is Modular {
   }
 
   fn multiply(self, edit x: Residue, y: Residue, less: u32) {
-    if max(x.norm, y.norm) > @room {
+    claim if (old x).norm > @room or y.norm > @room { Transform.multiply never called }
+
+    if x.norm > @room or y.norm > @room {
       x = @long_product(x, y, 1, less)
     } else {
       @transform.multiply(edit x.digits, y.digits)

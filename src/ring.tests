@@ -73,6 +73,10 @@ test "so they are with the largest digits that each size of ring takes" {
   set_time_limit(120s)
   (base, bits) = (each(u64(2), 3, 10, 99), each(1500, 6000, 24_000))
   ring = fullest_ring(base, bits / base.bit_width(), each(false, true)) else panic("it fits")
+  expect ring.room == fourier.largest_norm(ring.transform.rows)
+
+  // So it's the transform that's tested.
+  expect ring.residue(random_below(ring, 1)).norm <= ring.room
   check_products(ring, random_below(ring, 1), random_below(ring, 2), 64, u32.max_value())
 }
 

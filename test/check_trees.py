@@ -68,6 +68,10 @@ primes = [leaf for leaf in deep if leaf not in composites(deep)]
 rng.shuffle(primes)
 assert leaves(3, 420, None, 1, [primes[0]] + [p * q for p, q in zip(primes, primes[1:])]) == deep
 
+# The last candidate of a round, and the first of the next.
+assert 557057 in leaves(53392, 17, "--repunit", "1e8")
+assert 426011 in leaves(26708, 13, "--repunit", "1e8")
+
 # A thousand ones, and then the same with two published factors that are beyond the limit.
 ones = leaves(10, 1000, "--repunit", "1e11")
 assert 10893295001 in ones and len(composites(ones)) == 3
