@@ -2,6 +2,8 @@
 //
 // If one piece's step is a multiple of another's, all its candidates are the other's too. A power
 // to a common multiple of their orders then tests both, for little more than either costs.
+part proofs/family
+
 import big
 import ./candidates { Candidates }
 import ./orders
@@ -75,22 +77,6 @@ pub spec fn Family.is_hit(self, prime: Int) -> Bool {
   any member in @members { member.is_hit(prime) }
 }
 
-pub proof fn Family.hits_are_the_hosts(self, prime: Int) {
-  require @is_hit(prime)
-  claim prime % (2 * @members[0].exponent) == 1 and not divides(prime, @members[0].base)
-
-  prove every member in @members {
-    if member.is_hit(prime) {
-      prime % (2 * @members[0].exponent) == 1 and not divides(prime, member.base)
-    }
-  } by {
-    candidates.hits_have_a_symbol(member, prime)
-    orders.one_by_remainder(prime, 2 * member.exponent)
-    primes.divides_in_turn(2 * @members[0].exponent, 2 * member.exponent, prime - 1)
-    orders.one_by_remainder(prime, 2 * @members[0].exponent)
-  }
-}
-
 pub fn Family.host(self) -> Candidates { @members[0] }
 
 // Returns one test for all the members that this candidate may divide, given its symbol if that's
@@ -123,28 +109,6 @@ pub fn Family.test_for(self, candidate: u64, symbol: Int?) -> Candidates? {
   }
 
   shared
-}
-
-proof fn hits_repeat(member: Candidates, candidate: Int, period: Int) {
-  require divides(4 * member.exponent, period), candidate >= 0
-
-  spec step = 2 * member.exponent
-  claim every prime: u64 {
-    if member.is_hit(prime) and divides(period, prime - candidate) {
-      candidate % step == 1
-        and orders.symbol(member.base, prime)
-          == if member.is_plus and candidate / step % 2 == 1 { -1 } else { 1 }
-    }
-  } by {
-    candidates.hits_have_a_symbol(member, prime)
-    primes.divides_in_turn(2 * step, period, prime - candidate)
-    big.division_is_unique(
-      candidate,
-      step,
-      prime / step - 2 * ((prime - candidate) / (2 * step)),
-      1,
-    )
-  }
 }
 
 // Returns every test that test_for can.
@@ -189,18 +153,4 @@ fn either(a: Candidates, b: Candidates) -> Candidates {
 // Whether base^multiple is -1 for whatever passes this test. Otherwise it's 1.
 fn gives_minus_one(test: Candidates, multiple: Int) -> Bool {
   test.is_plus and multiple / test.exponent % 2 == 1
-}
-
-proof fn passes_multiple(test: Candidates, shared: Candidates, n: Int) {
-  require shared.base == test.base, divides(test.exponent, shared.exponent)
-  require shared.is_plus == gives_minus_one(test, shared.exponent)
-  claim if test.is_passed_by(n) { shared.is_passed_by(n) }
-
-  times = shared.exponent / test.exponent
-  primes.divisor_is_at_most(test.exponent, shared.exponent)
-  if test.is_passed_by(n) and test.is_plus {
-    orders.powers_of_minus_one(test.base, test.exponent, times, n)
-  } else if test.is_passed_by(n) {
-    orders.one_stays_one(test.base, test.exponent, times, n)
-  }
 }

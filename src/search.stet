@@ -3,6 +3,8 @@
 // The candidates are dealt out into progressions, whose stride is a multiple of the smallest
 // primes. Most progressions can then be skipped whole, since they have one of those as a factor, or
 // the wrong Jacobi symbol. About half of what's left gets through the sieve, to be tested.
+part proofs/search
+
 import parallel
 import ./batch { Power, Progression, floats_miss_nothing }
 import ./candidates { Candidates }
@@ -273,30 +275,6 @@ fn Search.search_numbered(self, index: u64, edit offsets: [i32], edit hits: List
   @search_progression(first, power, selection, edit offsets, edit hits)
 }
 
-proof fn Search.hits_are_in_a_progression(self, prime: Int) {
-  require @is_hit(prime)
-
-  spec step = 2 * @family.members[0].exponent
-  spec index = @progression_of(prime)
-  spec first = @least + index * step
-  claim 0 <= index < @stride / step and index <= (@most - @least) / step
-  claim first <= prime < first + ((@most - first) / @stride + 1) * @stride
-    and divides(@stride, prime - first)
-  claim every small in @primes { not divides(small, first) } by {
-    primes.divides_in_turn(small, @stride, prime - first)
-    primes.divides_sum(small, prime - first, first)
-    primes.divisor_of_prime(small, prime)
-  }
-
-  @family.hits_are_the_hosts(prime)
-  primes.factors_divide(step, 2, @family.period)
-  primes.divides_in_turn(step, @family.period, @stride)
-  turns = (prime - @least) / @stride
-  rest = (prime - @least) % @stride
-  primes.multiple_is_divisible(step, prime / step - @least / step - turns * (@stride / step), rest)
-  primes.multiple_is_divisible(@stride, turns, prime - first)
-}
-
 // Returns the test for the progression that starts at `first`, and which candidates to give it.
 fn Search.choose(self, first: u64) -> (Candidates, Selection)? {
   claim every prime: u64 {
@@ -503,28 +481,4 @@ inline fn list_offsets(block: Block, size: Size, edit offsets: [i32]) -> Size {
 
   if count > 0 { offsets[count..count + batch.width].fill(offsets[count - 1]) }
   count
-}
-
-proof fn stretches_join(
-  search: Search,
-  before: [u64],
-  after: [u64],
-  first: Int,
-  done: Int,
-  size: Int,
-  test: Candidates,
-  selection: Selection,
-) {
-  require done >= 0, every hit in before { after.has(hit) }
-  require search.has_primes_from(before, first, done, test, selection)
-  require search.has_primes_from(after, first + done * search.stride, size, test, selection)
-  claim search.has_primes_from(after, first, done + size, test, selection)
-
-  primes.multiple_is_divisible(search.stride, done, done * search.stride)
-  prove every prime: u64 {
-    divides(search.stride, prime - first)
-      == divides(search.stride, prime - (first + done * search.stride))
-  } by {
-    primes.divides_sum(search.stride, done * search.stride, prime - (first + done * search.stride))
-  }
 }
