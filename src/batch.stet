@@ -108,17 +108,7 @@ pub fn Power.test(
   end = count.round_up(width)
   var start = 0
   while @find_batch(progression, offsets[start..end]) is some(at) {
-    invariant 0 <= start and every hit in old hits { hits.has(hit) }
-    invariant every least: u64, most: u64 {
-      if @is_exact_between(least, most)
-          and are_between(progression, offsets[..count + width], least, most) {
-        has_wanted(hits, @candidates, progression, offsets, min(start, count))
-      }
-    }
-
-    spec before = hits
     for index in start + at..min(start + at + width, count) {
-      invariant every hit in before { hits.has(hit) }
       invariant every done in start + at..index {
         if is_wanted(@candidates, progression, offsets[done]) {
           has_candidate(hits, progression, offsets[done])
@@ -160,14 +150,10 @@ fn Power.find_batch(self, progression: Progression, offsets: [i32]) -> Size? {
     if @is_exact_between(least, most) and are_between(progression, offsets, least, most) {
       none_before(@candidates, progression, offsets, result else offsets.size)
     }
-  } by {
-    if @chain is some(chain) { unfold chain_finds_hits(chain, @candidates, least, most) }
   }
 
   if @chain is some(chain) { return find_in_floats(chain, progression, offsets) }
   for at in 0..offsets.size by word_width {
-    invariant none_before(@candidates, progression, offsets, at)
-
     if any_passes_in_words(@candidates, progression, offsets[at..at + word_width]) {
       return at - at % width
     }
@@ -307,7 +293,6 @@ fn any_passes_in_words(candidates: Candidates, progression: Progression, offsets
 
   var x = copy base
   spec exponent = candidates.exponent
-  proof top_bit(exponent)
   for bit in reverse 0..candidates.exponent.bit_width() - 1 {
     invariant every lane in 0..word_width {
       stands_for(x[lane], power(candidates.base, exponent >> bit), q[lane])
@@ -343,8 +328,6 @@ fn any_passes_in_words(candidates: Candidates, progression: Progression, offsets
   }
 
   for i in 0..word_width {
-    invariant every offset in offsets[..i] { not is_wanted(candidates, progression, offset) }
-
     target = if candidates.is_plus { q[i] - 1 } else { 1 }
     plain = montgomery_product(x[i], 1, q[i], inverse[i])
     proof if is_wanted(candidates, progression, offsets[i]) {
@@ -362,13 +345,6 @@ inline fn montgomery_form(n: u64, q: u64) -> u64 {
 
   small = if n < q { n } else { n % q }
   (_quotient, remainder) = small.div_wide(0, q)
-  proof big.congruent_by_multiple(
-    remainder,
-    n * radix(),
-    -(_quotient + (if n < q { 0 } else { n / q }) * radix()),
-    q,
-  )
-  proof unfold stands_for(remainder, n, q)
   remainder
 }
 
@@ -386,7 +362,6 @@ inline fn word_inverse(q: u64) -> u64 {
     inverse = inverse *% (2 -% q *% inverse)
   }
 
-  proof unfold is_inverse(q, inverse)
   inverse
 }
 

@@ -112,13 +112,9 @@ pub proof fn hits_have_a_symbol(candidates: Candidates, prime: Int) {
   claim not divides(prime, candidates.base)
 
   (base, exponent) = (candidates.base, candidates.exponent)
-  prove (prime - 1) / 2 == exponent * times and prime > 2
   if candidates.is_plus {
     orders.powers_of_minus_one(base, exponent, times, prime)
     primes.divides_sum(prime, power(base, exponent) + 1, -1)
-    if times % 2 == 1 {
-      primes.divides_sum(prime, power(base, exponent * times) + 1, -2)
-    }
 
     if divides(prime, base) {
       primes.divides_multiple(prime, base, power(base, exponent - 1))

@@ -109,14 +109,12 @@ fn Reach.route(self, exponent: Int, extra: Int) -> Route {
 
   // One factor clears as many of the low bits as it can.
   window = 1 << ((@factor + 1).bit_width() - 1)
-  prove window % 2 == 0
 
   var head = (exponent + extra) / 2, factors = List<Int>(), cost = 0
   while head > @narrow and not (@least_wide <= head <= @wide) {
     invariant head >= 0 and 2 * power_reached(head, factors) == exponent + extra
 
     factor = if head % 2 == 1 { head % window } else { 0 }
-    prove (head - factor) % 2 == 0 by { primes.divides_multiple(2, window, head / window) }
     factors.push(factor)
     cost += if factor == 0 { product_cost } else { 2 * product_cost }
     head = (head - factor) / 2

@@ -56,10 +56,7 @@ pub fn pieces(number: Number) -> List<Piece> {
       proof plus_one_is_ratio(base, n)
       pieces_of_ratio(base, 2 * n, n)
     }
-    :repunit => {
-      proof primes.multiple_is_divisible(root_power, number.exponent, n)
-      pieces_of_ratio(base, n, root_power)
-    }
+    :repunit => pieces_of_ratio(base, n, root_power)
   }
 }
 
@@ -93,7 +90,6 @@ fn value_at_power(order: Int, base: Base, exponent: Size) -> Nat {
   proved require order >= 1 and exponent >= 1
   claim result.value() == quotient(power(base, exponent), order)
 
-  proof powers_grow(base, exponent)
   proof quotient_step(power(base, exponent), order)
   if order == 1 { return power_minus_one(base, exponent) }
 

@@ -77,11 +77,6 @@ fn lines_of(tree: Tree) -> List<Line> {
     for at, leaf in leaves {
       invariant product_of_lines(lines)
         == product_of_leaves(tree.branches[..index]) * product_of_powers(leaves[..at])
-      invariant every line in lines {
-        if line.leaf is some(drawn) {
-          any each in tree.branches { drawn.is_from(each) }
-        }
-      }
 
       start = "{if is_last { "   " } else { "│  " }}{fork(at == leaves.size - 1)}"
       lines.push(Line { start, leaf })

@@ -67,7 +67,6 @@ pub fn Factors.divide_out(edit self, divisor: Nat) {
     invariant keeps_products(parts, @parts[..at])
 
     var rest = copy part
-    proof keeps_with_item(parts, @parts[..at], part)
     while proper_quotient(rest, divisor) is some(quotient) {
       invariant product(parts) * rest.value() == product(@parts[..at]) * part.value()
       invariant rest.value() > 1 and divides(rest.value(), part.value()) and is_tidy(parts)
@@ -77,7 +76,6 @@ pub fn Factors.divide_out(edit self, divisor: Nat) {
       spec before = parts
       insert_in_order(edit parts, divisor)
       proof keeps_after_split(parts, before, divisor, quotient, rest)
-      proof primes.factors_divide(divisor.value(), quotient.value(), part.value())
       rest = quotient
     }
 
@@ -98,12 +96,9 @@ pub fn Factors.split_off(edit self, divisor: Nat) {
   var parts = List<Nat>()
   for at, part in @parts {
     invariant product(parts) == product(@parts[..at]) and is_tidy(parts)
-    invariant are_inside(parts, @parts) and keeps_products(parts, @parts[..at])
-    invariant is_product_of_some(product(shares[..at]), parts)
 
     share = shares[at]
     rest = exact_quotient(part, share)
-    proof primes.cofactor_divides(share.value(), part.value())
 
     spec before = parts
     insert_in_order(edit parts, share)

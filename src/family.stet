@@ -63,11 +63,7 @@ fn Family.add(edit self, piece: Candidates, period: u64) {
   claim @members == old @members + [piece]
 
   longer = common_multiple(@period, period)
-  prove every member in @members { divides(4 * member.exponent, longer) } by {
-    primes.divides_in_turn(4 * member.exponent, @period, longer)
-  }
 
-  proof primes.divides_in_turn(4 * piece.exponent, period, longer)
   @members.push(piece)
   @period = longer
 }
@@ -132,7 +128,6 @@ fn either(a: Candidates, b: Candidates) -> Candidates {
     if a.is_passed_by(n) or b.is_passed_by(n) { result.is_passed_by(n) }
   } by {
     passes_multiple(a, result, n)
-    passes_multiple(b, result, n)
   }
 
   exponent = Int(common_multiple(u64(a.exponent), u64(b.exponent)))

@@ -1,6 +1,6 @@
 // Factors that the user already knows. One may be composite, or be spread over several pieces.
 import big { Nat }
-import ./factors { Factors, is_above_one, is_finer, is_product_of_some, products_are_kept }
+import ./factors { Factors, is_above_one, is_finer, is_product_of_some }
 import ./number { exact_quotient }
 import ./primes { divides }
 
@@ -32,23 +32,9 @@ pub fn apply(shares: [Nat], edit factors: Factors) {
   claim factors.whole == old factors.whole and is_finer(factors.parts, old factors.parts)
   claim every share in shares { is_product_of_some(share.value(), factors.parts) }
 
-  for at, share in shares {
-    invariant factors.whole == old factors.whole and is_finer(factors.parts, old factors.parts)
-    invariant every done in shares[..at] { is_product_of_some(done.value(), factors.parts) }
+  for share in shares { factors.split_off(share) }
 
-    spec before = factors.parts
-    factors.split_off(share)
-    proof products_are_kept(shares[..at], factors.parts, before)
-  }
-
-  spec split = factors.parts
-  for divisor in coprime_basis(factors.parts) {
-    invariant factors.whole == old factors.whole and is_finer(factors.parts, split)
-
-    factors.divide_out(divisor)
-  }
-
-  proof products_are_kept(shares, factors.parts, split)
+  for divisor in coprime_basis(factors.parts) { factors.divide_out(divisor) }
 }
 
 // Returns numbers above 1 that share no factor, and of which each given number is a product.

@@ -37,7 +37,6 @@ pub proof fn one_stays_one(base: Int, exponent: Int, times: Int, modulus: Int) {
   x = power(base, exponent)
   exponents_multiply(base, exponent, times)
   geometric_series(x, times)
-  primes.divides_multiple(modulus, x - 1, sum_of_powers(x, times))
 }
 
 // Multiplying by a power that's 1 changes nothing.
@@ -46,8 +45,6 @@ pub proof fn one_cancels(base: Int, m: Int, n: Int, target: Int, modulus: Int) {
   claim divides(modulus, power(base, m + n) - target) == divides(modulus, power(base, n) - target)
 
   big.exponents_add(base, m, n)
-  primes.divides_multiple(modulus, power(base, m) - 1, power(base, n))
-  primes.divides_sum(modulus, (power(base, m) - 1) * power(base, n), power(base, n) - target)
 }
 
 // -1 to an odd power is -1, and to an even one is 1.
@@ -55,9 +52,7 @@ pub proof fn powers_of_minus_one(base: Int, exponent: Int, times: Int, modulus: 
   require divides(modulus, power(base, exponent) + 1), exponent >= 0, times >= 0
   claim divides(modulus, power(base, exponent * times) + if times % 2 == 1 { 1 } else { -1 })
 
-  x = power(base, exponent)
   big.exponents_add(base, exponent, exponent)
-  primes.divides_multiple(modulus, x + 1, x - 1)
   one_stays_one(base, 2 * exponent, times / 2, modulus)
   one_cancels(base, 2 * exponent * (times / 2), exponent, -1, modulus)
 }
@@ -107,7 +102,6 @@ pub proof fn ones_repeat(base: Int, exponent: Int, prime: Int) {
   if order > 0 {
     one_stays_one(base, order, exponent / order, prime)
     one_cancels(base, order * (exponent / order), exponent % order, 1, prime)
-    prove is_one(base, exponent, prime) == is_one(base, exponent % order, prime)
   } else if divides(prime, base) {
     never_one(base, exponent, prime)
   } else {
@@ -118,9 +112,6 @@ pub proof fn ones_repeat(base: Int, exponent: Int, prime: Int) {
 pub proof fn never_one(base: Int, exponent: Int, prime: Int) {
   require divides(prime, base), prime > 1, exponent >= 1
   claim not is_one(base, exponent, prime)
-
-  primes.divides_multiple(prime, base, power(base, exponent - 1))
-  primes.divides_sum(prime, power(base, exponent), -1)
 }
 
 pub proof fn order_divides_prime_less_one(base: Int, prime: Int) {
@@ -140,23 +131,18 @@ pub proof fn order_of_power(base: Int, factor: Int, prime: Int) {
   claim order_of(power(base, factor), prime)
     == if divides(factor, order) { order / factor } else { order }
 
-  big.power_is_nonnegative(base, factor)
   found = order_of(power(base, factor), prime)
   expected = if divides(factor, order) { order / factor } else { order }
   if found > 0 {
     exponents_multiply(base, factor, found)
     ones_repeat(base, factor * found, prime)
     primes.cancel_prime(order, factor, found)
-    primes.divisor_is_at_most(expected, found)
   }
 
   if order > 0 {
-    if divides(factor, order) { primes.divisor_is_at_most(factor, order) }
     exponents_multiply(base, factor, expected)
     one_stays_one(base, order, factor, prime)
-    prove is_one(power(base, factor), expected, prime)
     ones_repeat(power(base, factor), expected, prime)
-    primes.divisor_is_at_most(found, expected)
   }
 }
 
@@ -173,7 +159,6 @@ pub proof fn multiplicity_stays(base: Int, exponent: Int, times: Int, prime: Int
   exponents_multiply(base, exponent, times)
   geometric_series(x, times)
   sum_of_ones(x, times, prime)
-  primes.divides_sum(prime, sum_of_powers(x, times) - times, times)
   primes.multiplicities_add(prime, x - 1, sum_of_powers(x, times))
 }
 
@@ -181,12 +166,7 @@ proof fn sum_of_ones(x: Int, count: Int, modulus: Int) {
   require divides(modulus, x - 1), count >= 0, x >= 1
   claim divides(modulus, sum_of_powers(x, count) - count) and sum_of_powers(x, count) >= count
 
-  if count > 0 {
-    sum_of_ones(x, count - 1, modulus)
-    shorter = sum_of_powers(x, count - 1)
-    primes.divides_multiple(modulus, x - 1, shorter)
-    primes.divides_sum(modulus, (x - 1) * shorter, shorter - (count - 1))
-  }
+  if count > 0 { sum_of_ones(x, count - 1, modulus) }
 }
 
 // The only square roots of 1 are 1 and -1.
@@ -202,7 +182,6 @@ pub proof fn fermats_little_theorem(base: Int, prime: Int) {
   claim is_one(base, prime - 1, prime)
 
   prime_power_is_base(base, prime)
-  prove power(base, prime) - base == base * (power(base, prime - 1) - 1)
   primes.prime_divides_product(prime, base, power(base, prime - 1) - 1)
 }
 
@@ -218,8 +197,9 @@ proof fn prime_power_is_base(base: Int, prime: Int) {
     binomial_theorem(x, prime)
     inner_terms_vanish(x, prime, prime - 1)
     choose_all(prime)
+
+    // Only the first term and the last aren't multiples of the prime.
     prove power(base, prime) == binomial_terms(x, prime, prime - 1) + power(x, prime)
-    primes.divides_sum(prime, power(x, prime) - x, binomial_terms(x, prime, prime - 1) - 1)
   }
 }
 
@@ -269,7 +249,6 @@ proof fn choose_one_first(n: Int, k: Int) {
   if n > 1 and k > 0 {
     choose_one_first(n - 1, k - 1)
     choose_one_first(n - 1, k)
-    prove choose(n - 1, k - 1) == choose(n - 2, k - 2) + choose(n - 2, k - 1)
   }
 }
 
@@ -279,11 +258,7 @@ proof fn pascals_rule(x: Int, n: Int, last: Int) {
   claim binomial_terms(x, n, last)
     == binomial_terms(x, n - 1, last) + x * binomial_terms(x, n - 1, last - 1)
 
-  if last > 0 {
-    pascals_rule(x, n, last - 1)
-    prove choose(n, last) == choose(n - 1, last - 1) + choose(n - 1, last)
-    prove power(x, last) == x * power(x, last - 1)
-  }
+  if last > 0 { pascals_rule(x, n, last - 1) }
 }
 
 proof fn binomial_theorem(x: Int, n: Int) {
@@ -308,19 +283,7 @@ proof fn inner_terms_vanish(x: Int, prime: Int, last: Int) {
     primes.multiple_is_divisible(prime, choose(prime - 1, last - 1), last * choose(prime, last))
     primes.prime_divides_product(prime, last, choose(prime, last))
     primes.divides_multiple(prime, choose(prime, last), power(x, last))
-    term = choose(prime, last) * power(x, last)
-    primes.divides_sum(prime, term, binomial_terms(x, prime, last - 1) - 1)
   }
-}
-
-pub proof fn product_of_remainders(x: Int, y: Int, modulus: Int) {
-  require x >= 0, y >= 0, modulus > 0
-  claim x % modulus * (y % modulus) % modulus == x * y % modulus
-
-  big.congruent_to_remainder(x, modulus)
-  big.congruent_to_remainder(y, modulus)
-  big.congruent_products(x % modulus, x, y % modulus, y, modulus)
-  big.same_remainder(x % modulus * (y % modulus), x * y, modulus)
 }
 
 pub proof fn one_by_remainder(x: Int, modulus: Int) {

@@ -177,7 +177,6 @@ fn word_passes_strong_test(n: u64, base: u64) -> Bool {
 
   var x = word.pow_mod(base, odd, n)
   proof unfold squared(n, base, 0)
-  proof unfold is_strong_probable_prime(n, base)
   if x == 1 { return true }
   for times in 0..twos {
     invariant x == squared(n, base, times) and x < n
@@ -213,20 +212,8 @@ fn passes_lucas_lehmer(bits: Int, modulo: any Modular) -> Bool {
   claim if n > 2 and bits >= 2 { result == divides(n, lucas_lehmer(bits - 2)) }
 
   var s = modulo.residue(Nat.from_u64(4))
-  proof if n > 2 { starts_as(4, n) }
   for step in 2..bits {
     invariant if n > 2 { is_residue(modulo.meaning(s), lucas_lehmer(step - 2), n) }
-
-    proof if n > 2 {
-      product_less(
-        modulo.meaning(s),
-        lucas_lehmer(step - 2),
-        modulo.meaning(s),
-        lucas_lehmer(step - 2),
-        2,
-        n,
-      )
-    }
 
     modulo.square(edit s, 1, 2)
   }
@@ -260,11 +247,8 @@ fn passes_strong_test(n: Nat, base: u64, modulo: any Modular) -> Bool {
 
   var value = reduce(modulo.value(x), n)
   proof if is_exact {
-    unfold squared(n.value(), base, 0)
-    next_square(n.value(), base, 0)
     prove modulo.meaning(x) == squared(n.value(), base, 0) and value.value() == modulo.meaning(x)
     value.equals_by_value(one)
-    unfold is_strong_probable_prime(n.value(), base)
   }
 
   if value == one { return true }
@@ -310,7 +294,6 @@ fn passes_strong_test(n: Nat, base: u64, modulo: any Modular) -> Bool {
     if landed == one { stride /= 2 } else { (x, value, left) = (ahead, landed, left - stride) }
   }
 
-  proof value.equals_by_value(minus_one)
   true
 }
 
@@ -403,7 +386,6 @@ fn passes_lucas_test_with(n: Nat, p: u32, modulo: any Modular) -> Bool {
       residue_is(modulo.meaning(v), lucas(p, k), 0, n.value())
       lucas_doubles(p, k)
       product_less(modulo.meaning(v), lucas(p, k), modulo.meaning(v), lucas(p, k), 2, n.value())
-      prove odd.value() * power(2, times + 1) == 2 * k
     }
 
     if reduce(modulo.value(v), n).is_zero() { return true }
@@ -441,7 +423,6 @@ fn split_off_twos(n: Nat) -> (Nat, Int) {
   while not n.has_bit(twos) {
     spec rest = n.value() / power(2, twos)
 
-    invariant twos >= 0 and rest > 0
     invariant odd_part(rest) == odd_part(n.value()) and twos + twos_in(rest) == twos_in(n.value())
 
     proof big.division_by_product(n.value(), power(2, twos), 2)

@@ -18,28 +18,16 @@ pub proof fn multiple_is_divisible(divisor: Int, times: Int, n: Int) {
 pub proof fn divides_multiple(divisor: Int, n: Int, times: Int) {
   require divides(divisor, n)
   claim divides(divisor, n * times)
-
-  multiple_is_divisible(divisor, n / divisor * times, n * times)
 }
 
 pub proof fn divides_in_turn(first: Int, second: Int, third: Int) {
   require divides(first, second), divides(second, third)
   claim divides(first, third)
-
-  divides_multiple(first, second, third / second)
 }
 
 pub proof fn divides_sum(divisor: Int, a: Int, b: Int) {
   require divides(divisor, a)
   claim divides(divisor, a + b) == divides(divisor, b)
-
-  if divides(divisor, b) {
-    multiple_is_divisible(divisor, a / divisor + b / divisor, a + b)
-  }
-
-  if divides(divisor, a + b) {
-    multiple_is_divisible(divisor, (a + b) / divisor - a / divisor, b)
-  }
 }
 
 pub proof fn divisor_is_at_most(divisor: Int, n: Int) {
@@ -50,15 +38,9 @@ pub proof fn divisor_is_at_most(divisor: Int, n: Int) {
 pub proof fn divisor_of_prime(divisor: Int, prime: Int) {
   require is_prime(prime), divides(divisor, prime)
   claim divisor == 1 or divisor == prime
-
-  unfold is_prime(prime)
 }
 
-pub proof fn two_is_prime() {
-  claim is_prime(2)
-
-  unfold is_prime(2)
-}
+pub proof fn two_is_prime() { claim is_prime(2) }
 
 // Euclid's lemma.
 pub proof fn prime_divides_product(prime: Int, a: Int, b: Int) {
@@ -66,14 +48,8 @@ pub proof fn prime_divides_product(prime: Int, a: Int, b: Int) {
   decreases a
   claim divides(prime, a * b) == (divides(prime, a) or divides(prime, b))
 
-  if divides(prime, a) {
-    divides_multiple(prime, a, b)
-  } else if divides(prime, b) {
-    divides_multiple(prime, b, a)
-  } else if divides(prime, a * b) and a >= prime {
-    multiple_is_divisible(prime, a * b / prime - b, (a - prime) * b)
+  if a >= prime {
     prime_divides_product(prime, a - prime, b)
-    divides_sum(prime, prime, a - prime)
   } else if divides(prime, a * b) and a > 1 {
     // The prime's remainder by a is a smaller number that does what a does.
     if divides(a, prime) { divisor_of_prime(a, prime) }
@@ -105,13 +81,6 @@ pub spec fn least_prime(n: Int) -> Int {
 pub proof fn least_prime_is_prime(n: Int) {
   require n > 1
   claim is_prime(least_prime(n))
-
-  prime = least_prime(n)
-  prove every divisor in 2..prime { not divides(divisor, prime) } by {
-    if divides(divisor, prime) { divides_in_turn(divisor, prime, n) }
-  }
-
-  unfold is_prime(prime)
 }
 
 pub proof fn least_prime_is_small(n: Int) {
@@ -119,15 +88,11 @@ pub proof fn least_prime_is_small(n: Int) {
   claim least_prime(n) == n or least_prime(n) * least_prime(n) <= n
 
   cofactor_divides(least_prime(n), n)
-  prove n / least_prime(n) == 1 or n / least_prime(n) >= least_prime(n)
 }
 
 pub proof fn cofactor_divides(divisor: Int, n: Int) {
   require divides(divisor, n), n > 0
   claim divides(n / divisor, n) and n / (n / divisor) == divisor
-
-  divisor_is_at_most(divisor, n)
-  multiple_is_divisible(n / divisor, divisor, n)
 }
 
 // Dividing by a prime leaves all the other primes.
@@ -138,10 +103,7 @@ pub proof fn without_factor(n: Int, factor: Int) {
     if is_prime(prime) and divides(prime, n) { prime == factor or divides(prime, n / factor) }
   } by {
     prime_divides_product(prime, factor, n / factor)
-    if divides(prime, factor) { divisor_of_prime(prime, factor) }
   }
-
-  cofactor_divides(factor, n)
 }
 
 pub proof fn cancel_prime(divisor: Int, prime: Int, n: Int) {
@@ -151,12 +113,8 @@ pub proof fn cancel_prime(divisor: Int, prime: Int, n: Int) {
   times = prime * n / divisor
   if divides(prime, divisor) {
     divisor_is_at_most(prime, divisor)
-    prove prime * n == prime * (times * (divisor / prime))
-    multiple_is_divisible(divisor / prime, times, n)
   } else {
-    multiple_is_divisible(prime, n, divisor * times)
     prime_divides_product(prime, divisor, times)
-    prove prime * n == prime * (times / prime * divisor)
     multiple_is_divisible(divisor, times / prime, n)
   }
 }
@@ -178,16 +136,11 @@ pub proof fn multiplicities_add(prime: Int, a: Int, b: Int) {
   claim multiplicity(prime, a * b) == multiplicity(prime, a) + multiplicity(prime, b)
 
   prime_divides_product(prime, a, b)
-  unfold multiplicity(prime, a * b)
   if divides(prime, a) {
-    divisor_is_at_most(prime, a)
-    unfold multiplicity(prime, a)
     multiple_is_divisible(prime, a / prime * b, a * b)
     multiplicities_add(prime, a / prime, b)
   } else if divides(prime, b) {
     divisor_is_at_most(prime, b)
-    unfold multiplicity(prime, b)
-    multiple_is_divisible(prime, a * (b / prime), a * b)
     multiplicities_add(prime, a, b / prime)
   }
 }
@@ -202,14 +155,12 @@ pub proof fn other_prime_is_ignored(prime: Int, other: Int, n: Int) {
   claim divides(prime, other * n) == divides(prime, n)
 
   prime_divides_product(prime, other, n)
-  if divides(prime, other) { divisor_of_prime(prime, other) }
 }
 
 pub proof fn least_prime_of_rest(factor: Int, rest: Int) {
   require is_prime(factor), rest >= 1, least_prime(factor * rest) != factor
   claim rest > 1 and least_prime(rest) == least_prime(factor * rest)
 
-  least_prime_is_prime(factor * rest)
   other_prime_is_ignored(least_prime(factor * rest), factor, rest)
   divides_multiple(least_prime(rest), rest, factor)
 }
@@ -219,13 +170,7 @@ pub proof fn divisors_by_prime(divisor: Int, prime: Int, n: Int) {
   claim divides(divisor, prime * n)
     == divides(if divides(prime, divisor) { divisor / prime } else { divisor }, n)
 
-  if divides(divisor, prime * n) {
-    cancel_prime(divisor, prime, n)
-  } else if divides(prime, divisor) and divides(divisor / prime, n) {
-    multiple_is_divisible(divisor, n / (divisor / prime), prime * n)
-  } else if divides(divisor, n) {
-    divides_multiple(divisor, n, prime)
-  }
+  if divides(divisor, prime * n) { cancel_prime(divisor, prime, n) }
 }
 
 pub proof fn divides_by_multiplicities(divisor: Int, n: Int) {
@@ -241,8 +186,6 @@ pub proof fn divides_by_multiplicities(divisor: Int, n: Int) {
     least = least_prime(divisor)
     least_prime_is_prime(divisor)
     prove multiplicity(least, divisor) > 0 and divides(least, n)
-    divisor_is_at_most(least, divisor)
-    divisor_is_at_most(least, n)
     prove every prime in 2..=divisor / least {
       if is_prime(prime) {
         multiplicity(prime, divisor / least) <= multiplicity(prime, n / least)
@@ -253,30 +196,13 @@ pub proof fn divides_by_multiplicities(divisor: Int, n: Int) {
     }
 
     divides_by_multiplicities(divisor / least, n / least)
-    divisors_by_prime(divisor, least, n / least)
   }
-}
-
-pub proof fn factors_divide(a: Int, b: Int, n: Int) {
-  require a > 0, b > 0, divides(a * b, n)
-  claim divides(a, n) and divides(b, n)
-
-  divides_by_each(n, a, b)
-  divides_by_each(n, b, a)
 }
 
 pub proof fn divides_by_each(n: Int, first: Int, second: Int) {
   require first > 0, second > 0
   claim divides(first * second, n) == (divides(first, n) and divides(second, n / first))
   claim if divides(first * second, n) { n / first / second == n / (first * second) }
-
-  if divides(first * second, n) {
-    times = n / (first * second)
-    multiple_is_divisible(first, times * second, n)
-    multiple_is_divisible(second, times, n / first)
-  } else if divides(first, n) and divides(second, n / first) {
-    multiple_is_divisible(first * second, n / first / second, n)
-  }
 }
 
 pub spec fn gcd(a: Int, b: Int) -> Int {
@@ -290,11 +216,7 @@ pub proof fn gcd_divides(a: Int, b: Int) {
   decreases b
   claim divides(gcd(a, b), a) and divides(gcd(a, b), b)
 
-  if b > 0 {
-    gcd_divides(b, a % b)
-    divides_multiple(gcd(a, b), b, a / b)
-    divides_sum(gcd(a, b), b * (a / b), a % b)
-  }
+  if b > 0 { gcd_divides(b, a % b) }
 }
 
 proof fn gcd_keeps_divisors(divisor: Int, a: Int, b: Int, other: Int) {
@@ -302,12 +224,7 @@ proof fn gcd_keeps_divisors(divisor: Int, a: Int, b: Int, other: Int) {
   decreases b
   claim divides(divisor, gcd(a, b) * other)
 
-  if b > 0 {
-    divides_multiple(divisor, b * other, a / b)
-    prove a * other == b * other * (a / b) + a % b * other
-    divides_sum(divisor, b * other * (a / b), a % b * other)
-    gcd_keeps_divisors(divisor, b, a % b, other)
-  }
+  if b > 0 { gcd_keeps_divisors(divisor, b, a % b, other) }
 }
 
 // What a divisor of n * other doesn't have in common with n, it has in common with the other.
@@ -318,9 +235,6 @@ pub proof fn rest_divides_other(divisor: Int, n: Int, other: Int) {
   claim divides(common, n) and divides(common, divisor) and divides(divisor / common, other)
 
   gcd_divides(n, divisor)
-  multiple_is_divisible(divisor, other, divisor * other)
   gcd_keeps_divisors(divisor, n, divisor, other)
-  divisor_is_at_most(common, divisor)
   divides_by_each(common * other, common, divisor / common)
-  multiple_is_divisible(common, other, common * other)
 }

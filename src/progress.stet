@@ -107,11 +107,7 @@ pub proof fn Progress.composites_have_no_small_factor(self, limit: u64) {
       if known[at] is :composite { has_no_factor_up_to(limit, @factors.parts[at].value()) }
     } by {
       leaf = @factors.parts[at].value()
-      least = primes.least_prime(leaf)
       primes.least_prime_is_prime(leaf)
-      prove known.has(:composite)
-      if least <= limit { prove is_apart(u64(least), @factors.parts) }
-      prove least > limit
     }
   }
 }

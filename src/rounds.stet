@@ -46,10 +46,7 @@ fn search_together(given: [Progress], limit: u64) -> List<Progress> {
   while searched < limit {
     invariant searched >= 1 and are_searched(pieces, given, searched)
 
-    step = unfinished(pieces).map(piece => piece.step()).min() else {
-      prove every piece in pieces { piece.is_finished() }
-      break
-    }
+    step = unfinished(pieces).map(piece => piece.step()).min() else break
 
     most = round_end(searched, step, limit)
     pieces.parallel_each((_, edit piece) => {
@@ -61,7 +58,6 @@ fn search_together(given: [Progress], limit: u64) -> List<Progress> {
     searched = most
   }
 
-  prove are_searched(pieces, given, limit)
   pieces.parallel_each((_, edit piece) => piece.label())
   pieces
 }

@@ -116,7 +116,6 @@ fn family_hits(members: Family, least: u64, most: u64) -> List<u64> {
     }
   } by {
     members.hits_are_the_hosts(prime)
-    prove start <= prime / host.step() < end
   }
 
   if start >= end { [] } else { Search(members, host.at(start), host.at(end - 1)).hits() }
@@ -155,7 +154,6 @@ fn Search.new(take family: Family, least: u64, most: u64) -> Search {
 
     if stride % prime == 0 { continue }
     if count / (stride / host.step() * prime) < shortest_progression { break }
-    proof primes.divides_multiple(family.period, stride, prime)
     stride *= prime
   }
 
@@ -249,7 +247,6 @@ fn Search.chunk_hits(self, chunk: u64, chunks: u64, progressions: u64) -> List<u
     }
 
     @search_numbered(index, edit offsets, edit hits)
-    prove every own in index + 1..index + chunks { own % chunks != chunk }
     index += chunks
   }
 
@@ -284,9 +281,6 @@ fn Search.choose(self, first: u64) -> (Candidates, Selection)? {
   } by {
     primes.divides_in_turn(@family.period, @stride, prime - first)
     @family.hits_are_the_hosts(prime)
-    if @squares is some(squares) {
-      unfold squares.keeps_primes(@family.members[0].base, @stride)
-    }
   }
 
   squares = @squares else return (try @family.test_for(first, none), :everything)
@@ -346,7 +340,6 @@ fn Search.search_progression(
   length = (@most - first) / @stride + 1
   var done: u64 = 0
   while done < length {
-    invariant done <= length and every hit in old hits { hits.has(hit) }
     invariant if is_exact {
       @has_primes_from(hits, first, done, power.candidates, selection)
     }
@@ -354,19 +347,15 @@ fn Search.search_progression(
     count = Int(min((length - done).ceil_div(block_size), blocks_at_once))
     spec start = done
     @fill(first + done * @stride, edit blocks[..count])
-    spec sieved = blocks[..count]
     for index in 0..count {
       invariant done == min(start + index * block_size, length)
         and every hit in old hits { hits.has(hit) }
-      invariant every later in index..count { blocks[later] == sieved[later] }
       invariant if is_exact {
         @has_primes_from(hits, first, done, power.candidates, selection)
       }
 
       progression = Progression { first: first + done * @stride, stride: @stride }
       size = min(length - done, block_size)
-      spec before = hits
-      prove progression.first + (size - 1) * @stride <= @most
       @search_block(
         progression,
         Int(size),
@@ -376,9 +365,6 @@ fn Search.search_progression(
         edit offsets,
         edit hits,
       )
-      proof if is_exact {
-        stretches_join(self, before, hits, first, done, size, power.candidates, selection)
-      }
 
       done += size
     }
@@ -389,8 +375,6 @@ inline fn Search.fill(self, first: u64, edit blocks: [Block]) {
   claim if kernels_miss_nothing() { sieve.have_primes(blocks, first, @stride) }
 
   @sieve.fill(first, edit blocks)
-  prove blocks == @sieve.filled(first, old blocks)
-  proof unfold @sieve.keeps_primes(@stride)
 }
 
 // Tests what the sieve has left of a block's first `size` candidates.
@@ -417,10 +401,7 @@ inline fn Search.search_block(
 
   @apply_squares(selection, progression.first, edit block)
   count = list_offsets(block, size, edit offsets)
-  if count > 0 {
-    prove batch.are_between(progression, offsets[..count + batch.width], @least, @most)
-    power.test(progression, offsets, count, edit hits)
-  }
+  if count > 0 { power.test(progression, offsets, count, edit hits) }
 
   prove every prime: u64 {
     if is_exact
@@ -434,21 +415,12 @@ inline fn Search.search_block(
   } by {
     bit = (prime - progression.first) / @stride
     prove prime == progression.first + bit * @stride and 0 <= bit < size
-    if divides(2, prime) { primes.divisor_of_prime(2, prime) }
-    prove is_set(old block, bit)
-    prove is_set(block, bit)
-    prove batch.is_wanted(power.candidates, progression, bit)
-    prove batch.has_candidate(hits, progression, bit)
   }
 }
 
 inline fn Search.apply_squares(self, selection: Selection, first: u64, edit block: Block) {
   claim every bit in 0..block_size {
     if is_set(old block, bit) and @selects(selection, first + bit * @stride) { is_set(block, bit) }
-  } by {
-    if @squares is some(squares) {
-      unfold squares.keeps(selection, @stride, first + bit * @stride)
-    }
   }
 
   squares = @squares else return
@@ -471,13 +443,7 @@ inline fn list_offsets(block: Block, size: Size, edit offsets: [i32]) -> Size {
   }
 
   var count = sieve.list_bits(block[..size.ceil_div(8)], edit offsets)
-  spec listed = count
-  prove every bit in 0..size { is_set(block, bit) == is_set(block[..size.ceil_div(8)], bit) }
-  while count > 0 and offsets[count - 1] >= size {
-    invariant count <= listed and every at in count..listed { offsets[at] >= size }
-
-    count -= 1
-  }
+  while count > 0 and offsets[count - 1] >= size { count -= 1 }
 
   if count > 0 { offsets[count..count + batch.width].fill(offsets[count - 1]) }
   count

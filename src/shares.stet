@@ -14,7 +14,6 @@ pub fn share_out(divisor: Nat, numbers: [Nat]) -> List<Nat> {
   for at, next in numbers {
     invariant shares.size == at and product(shares) * left.value() == divisor.value()
     invariant divides(left.value(), product(numbers[at..]))
-    invariant every index, share in shares { divides(share.value(), numbers[index].value()) }
 
     share = common_divisor(next, left)
     proof product_with_first(numbers[at..])
@@ -30,11 +29,7 @@ pub fn share_out(divisor: Nat, numbers: [Nat]) -> List<Nat> {
 fn common_divisor(take a: Nat, take b: Nat) -> Nat {
   claim result.value() == gcd((old a).value(), (old b).value())
 
-  while a.div_rem(b) is some(division) {
-    invariant gcd(a.value(), b.value()) == gcd((old a).value(), (old b).value())
-
-    (a, b) = (b, division.remainder)
-  }
+  while a.div_rem(b) is some(division) { (a, b) = (b, division.remainder) }
 
   a
 }
@@ -43,8 +38,5 @@ proof fn product_with_first(numbers: [Nat]) {
   require numbers.size > 0
   claim product(numbers) == numbers[0].value() * product(numbers[1..])
 
-  if numbers.size > 1 {
-    product_with_first(numbers[..numbers.size - 1])
-    prove numbers[..numbers.size - 1][1..] == numbers[1..][..numbers.size - 2]
-  }
+  if numbers.size > 1 { product_with_first(numbers[..numbers.size - 1]) }
 }

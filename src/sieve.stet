@@ -184,7 +184,6 @@ pub simd fn list_bits(bytes: [u8], edit positions: [i32]) -> Size {
   var count = 0, first = [i32(0); 8]
   for at, byte in bytes {
     invariant 0 <= count <= 8 * at and every lane in 0..8 { first[lane] == 8 * at }
-    invariant are_listed(bytes, positions[..count], at)
 
     // These are below block_size, so they don't wrap.
     spec before = positions[..count]
@@ -232,12 +231,4 @@ proof fn next_byte_is_listed(bytes: [u8], at: Int, before: [i32], row: [i32; 8],
   }
 
   claim are_listed(bytes, after, at + 1)
-
-  prove every bit in 0..8 * at + 8 {
-    if is_set(bytes, bit) {
-      any position in after { position == bit }
-    }
-  } by {
-    cases bit < 8 * at
-  }
 }

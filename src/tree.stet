@@ -7,7 +7,7 @@ import ./candidates { Candidates }
 import ./cyclotomic { Piece, phi }
 import ./factors {
   Factors, is_apart, parts_divide_product, is_product_of_some, product, keeps_products,
-  keeps_products_of_both, products_are_kept, products_join,
+  keeps_products_of_both, products_join,
 }
 import ./known
 import ./number { Number }
@@ -135,7 +135,6 @@ fn first_factors(piece: Piece, value: Nat, shares: [Nat]) -> Progress {
   exceptions = form.exceptional_primes()
   var factors = Factors(value)
   for at, prime in exceptions {
-    invariant factors.whole == value
     invariant every done: u64 {
       if is_prime(done) and (any earlier in exceptions[..at] { earlier == done }) {
         is_apart(done, factors.parts)

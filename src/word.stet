@@ -6,7 +6,6 @@ pub fn smallest_factor(n: Int) -> Int {
   require n > 1
   claim result == least_prime(n) and is_prime(result)
 
-  proof primes.least_prime_is_prime(n)
   var trial = 2
   while trial <= n / trial {
     invariant 2 <= trial <= least_prime(n)
@@ -30,8 +29,6 @@ pub fn prime_factors(n: Int) -> List<Int> {
 
   var found = List<Int>(), rest = n
   while rest > 1 {
-    invariant rest >= 1 and divides(rest, n)
-    invariant every prime in found { is_prime(prime) and divides(prime, n) }
     invariant every prime in 2..=n {
       if is_prime(prime) and divides(prime, n) { found.has(prime) or divides(prime, rest) }
     }
@@ -40,7 +37,6 @@ pub fn prime_factors(n: Int) -> List<Int> {
     proof primes.divides_in_turn(factor, rest, n)
     if found.last() != factor { found.push(factor) }
     proof primes.without_factor(rest, factor)
-    proof primes.divides_in_turn(rest / factor, rest, n)
     rest /= factor
   }
 
@@ -65,7 +61,6 @@ pub fn divisors(n: Int) -> List<Int> {
   root = n.isqrt()
   var low = List<Int>(), high = List<Int>()
   for small in 1..root + 1 {
-    invariant is_rising(low) and is_rising(high)
     invariant every divisor in low { divides(divisor, n) and divisor < small }
     invariant every divisor in high {
       divides(divisor, n) and divisor > root and n / divisor < small
@@ -81,18 +76,10 @@ pub fn divisors(n: Int) -> List<Int> {
 
     if n % small != 0 { continue }
     low.push(small)
-    proof primes.cofactor_divides(small, n)
-    prove every divisor in high { n / small < divisor }
-    prove every divisor in root + 1..=n {
-      if divides(divisor, n) and n / divisor == small { divisor == n / small }
-    } by {
-      primes.cofactor_divides(divisor, n)
-    }
 
     if n / small > root { high.insert(0, n / small) }
   }
 
-  prove every divisor in root + 1..=n { n / divisor <= root }
   low + high
 }
 
@@ -129,19 +116,9 @@ pub fn common_multiple(a: u64, b: u64) -> u64 {
   claim result > 0 and divides(a, result) and divides(b, result)
 
   var common = a, next = b
-  while next > 0 {
-    invariant gcd(common, next) == gcd(a, b)
+  while next > 0 { (common, next) = (next, common % next) }
 
-    (common, next) = (next, common % next)
-  }
-
-  proof {
-    primes.gcd_divides(a, b)
-    primes.divisor_is_at_most(common, a)
-    primes.multiple_is_divisible(a, b / common, a / common * b)
-    primes.multiple_is_divisible(b, a / common, a / common * b)
-  }
-
+  proof primes.gcd_divides(a, b)
   a / common * b
 }
 

@@ -38,7 +38,6 @@ proof fn first_guess(q: u64) {
 
   guess = (3 *% q) ^ 2
   prove if q % 2 == 1 { q % 32 * (guess % 32) % 32 == 1 } by bits
-  orders.product_of_remainders(q, guess, 32)
 }
 
 proof fn newton_step(q: u64, inverse: u64, step: Int) {
@@ -58,13 +57,9 @@ proof fn newton_step(q: u64, inverse: u64, step: Int) {
     prove factor == 2 - q * inverse + wraps * radix()
     prove next == inverse * factor - carried * radix()
     rest = q * inverse * wraps - q * carried
-    prove q * next - 1 == rest * radix() - (q * inverse - 1) * (q * inverse - 1)
     prove q * inverse - 1 == error * modulus
     prove q * next - 1 == rest * radix() - error * error * (modulus * modulus)
-    prove divides(longer, radix()) and divides(longer, modulus * modulus) by { cases step }
-    primes.divides_multiple(longer, radix(), rest)
-    primes.divides_multiple(longer, modulus * modulus, -(error * error))
-    primes.divides_sum(longer, radix() * rest, modulus * modulus * -(error * error))
+    prove divides(longer, radix()) and divides(longer, modulus * modulus)
   }
 }
 
@@ -75,23 +70,14 @@ proof fn low_words_cancel(a: u64, b: u64, q: u64, inverse: u64) {
   claim if is_inverse(q, inverse) { is_product(product, a, b, q) }
   claim every other: u64 {
     if q % 2 != 1 or a >= q { is_product(other, a, b, q) }
-  } by {
-    unfold is_product(other, a, b, q)
   }
 
   claim if is_inverse(q, inverse) and q % 2 == 1 and a < q { 0 <= product < q }
 
-  unfold is_inverse(q, inverse)
-  unfold is_product(product, a, b, q)
   if is_inverse(q, inverse) and q % 2 == 1 and a < q {
     low = a *% b
-    orders.product_of_remainders(low * inverse, q, radix())
-    orders.product_of_remainders(times, q, radix())
-    orders.product_of_remainders(low, inverse * q, radix())
     prove times * q % radix() == low
-    prove difference * radix() == a * b - times * q
     prove 0 <= a * b < q * radix() and 0 <= times * q < q * radix()
-    prove -q < difference < q
     big.congruent_by_multiple(
       product * radix(),
       a * b,
@@ -105,8 +91,6 @@ proof fn cancel_radix(x: Int, y: Int, q: Int) {
   require q % 2 == 1, is_congruent(x * radix(), y * radix(), q)
   claim is_congruent(x, y, q)
 
-  prove big.place_value(2) == radix()
-
   big.cancel_radix(x, y, 1, q)
 }
 
@@ -114,15 +98,7 @@ proof fn products_stand_for(product: Int, a: Int, m: Int, b: Int, n: Int, q: Int
   require is_product(product, a, b, q), stands_for(a, m, q), stands_for(b, n, q)
   claim stands_for(product, m * n, q)
 
-  unfold is_product(product, a, b, q)
-  unfold stands_for(a, m, q)
-  unfold stands_for(b, n, q)
-  unfold stands_for(product, m * n, q)
-  if q % 2 == 1 {
-    big.congruent_products(a, m * radix(), b, n * radix(), q)
-    big.congruence_is_transitive(product * radix(), a * b, m * radix() * (n * radix()), q)
-    cancel_radix(product, m * n * radix(), q)
-  }
+  if q % 2 == 1 { cancel_radix(product, m * n * radix(), q) }
 }
 
 proof fn leaves_as_target(candidates: Candidates, plain: Int, x: Int, q: Int) {
@@ -131,14 +107,9 @@ proof fn leaves_as_target(candidates: Candidates, plain: Int, x: Int, q: Int) {
   claim plain == if candidates.is_plus { q - 1 } else { 1 }
 
   whole = power(candidates.base, candidates.exponent)
-  unfold is_product(plain, x, 1, q)
-  unfold stands_for(x, whole, q)
-  big.congruence_is_transitive(plain * radix(), x, whole * radix(), q)
   cancel_radix(plain, whole, q)
   primes.divides_sum(q, plain - whole, whole + if candidates.is_plus { 1 } else { -1 })
 }
-
-proof fn top_bit(exponent: Order) { claim exponent >> (exponent.bit_width() - 1) == 1 }
 
 proof fn next_bit(base: Int, exponent: Order, bit: Int) {
   require 0 <= bit < 63

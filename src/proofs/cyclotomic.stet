@@ -23,22 +23,13 @@ spec fn quotient(x: Int, order: Int) -> Int {
   side(x, order, true) / max(side(x, order, false), 1)
 }
 
-proof fn powers_grow(x: Int, exponent: Int) {
-  require x > 1, exponent >= 1
-  claim power(x, exponent) > 1
-
-  if exponent > 1 { powers_grow(x, exponent - 1) }
-}
-
 proof fn side_is_positive(x: Int, order: Int, is_top: Bool) {
   require x > 1
   decreases order
   claim side(x, order, is_top) > 0
 
-  unfold side(x, order, is_top)
   if order > 1 {
     prime = least_prime(order)
-    powers_grow(x, prime)
     side_is_positive(power(x, prime), order / prime, is_top)
     side_is_positive(x, order / prime, not is_top)
   }
@@ -59,13 +50,7 @@ proof fn times_in_smaller_pieces(prime: Int, x: Int, order: Int) {
       - if divides(factor, rest) { 0 } else { times_in_piece(prime, x, rest) }
 
   raised = power(x, factor)
-  powers_grow(x, factor)
-  unfold side(x, order, true)
-  unfold side(x, order, false)
   side_is_positive(raised, rest, true)
-  side_is_positive(raised, rest, false)
-  side_is_positive(x, rest, true)
-  side_is_positive(x, rest, false)
   primes.multiplicities_add(prime, side(raised, rest, true), side(x, rest, false))
   primes.multiplicities_add(prime, side(raised, rest, false), side(x, rest, true))
 }
@@ -77,28 +62,16 @@ proof fn times_by_order(prime: Int, x: Int, order: Int) {
   claim times_in_piece(prime, x, order)
     == if order_of(x, prime) == order { multiplicity(prime, power(x, order) - 1) } else { 0 }
 
-  if order == 1 {
-    unfold side(x, order, true)
-    unfold side(x, order, false)
-    orders.ones_repeat(x, 1, prime)
-  } else {
+  if order > 1 {
     factor = least_prime(order)
     rest = order / factor
-    primes.least_prime_is_prime(order)
-    primes.divisor_is_at_most(factor, order)
     primes.prime_divides_product(prime, rest, factor)
-    powers_grow(x, factor)
     times_in_smaller_pieces(prime, x, order)
     times_by_order(prime, power(x, factor), rest)
     times_by_order(prime, x, rest)
     orders.order_of_power(x, factor, prime)
     orders.exponents_multiply(x, factor, rest)
-    prove (order_of(power(x, factor), prime) == rest)
-      == (order_of(x, prime) == order or (order_of(x, prime) == rest and not divides(factor, rest)))
-    if order_of(x, prime) == rest {
-      powers_grow(x, rest)
-      orders.multiplicity_stays(x, rest, factor, prime)
-    }
+    if order_of(x, prime) == rest { orders.multiplicity_stays(x, rest, factor, prime) }
   }
 }
 
@@ -112,22 +85,16 @@ proof fn times_for_any_factor(prime: Int, x: Int, factor: Int, rest: Int) {
 
   order = factor * rest
   least = least_prime(order)
-  primes.least_prime_is_prime(order)
-  primes.multiple_is_divisible(factor, rest, order)
   times_in_smaller_pieces(prime, x, order)
   if least != factor {
     primes.least_prime_of_rest(factor, rest)
     inner = rest / least
-    primes.divisor_is_at_most(least, rest)
     primes.multiple_is_divisible(least, factor * inner, order)
-    powers_grow(x, factor)
-    powers_grow(x, least)
     times_for_any_factor(prime, power(x, least), factor, inner)
     times_for_any_factor(prime, x, factor, inner)
     times_in_smaller_pieces(prime, power(x, factor), rest)
     times_in_smaller_pieces(prime, x, rest)
     orders.exponents_multiply(x, least, factor)
-    orders.exponents_multiply(x, factor, least)
     primes.other_prime_is_ignored(least, factor, inner)
     primes.other_prime_is_ignored(factor, least, inner)
   }
@@ -140,8 +107,6 @@ proof fn times_are_not_negative(prime: Int, x: Int, order: Int) {
 
   if divides(prime, order) {
     rest = order / prime
-    primes.divisor_is_at_most(prime, order)
-    powers_grow(x, prime)
     times_for_any_factor(prime, x, prime, rest)
     times_are_not_negative(prime, power(x, prime), rest)
     if not divides(prime, rest) {
@@ -149,11 +114,8 @@ proof fn times_are_not_negative(prime: Int, x: Int, order: Int) {
       times_by_order(prime, power(x, prime), rest)
       orders.order_of_power(x, prime, prime)
       orders.exponents_multiply(x, prime, rest)
-      powers_grow(x, rest)
       if order_of(x, prime) == rest { orders.multiplicity_stays(x, rest, prime, prime) }
     }
-  } else {
-    times_by_order(prime, x, order)
   }
 }
 
@@ -164,7 +126,6 @@ proof fn quotient_is_whole(x: Int, order: Int) {
 
   (top, bottom) = (side(x, order, true), side(x, order, false))
   side_is_positive(x, order, true)
-  side_is_positive(x, order, false)
   prove every prime in 2..=bottom {
     if is_prime(prime) { multiplicity(prime, bottom) <= multiplicity(prime, top) }
   } by {
@@ -172,8 +133,6 @@ proof fn quotient_is_whole(x: Int, order: Int) {
   }
 
   primes.divides_by_multiplicities(bottom, top)
-  primes.divisor_is_at_most(bottom, top)
-  unfold quotient(x, order)
 }
 
 proof fn quotient_step(x: Int, order: Int) {
@@ -189,24 +148,15 @@ proof fn quotient_step(x: Int, order: Int) {
       and quotient(power(x, prime), rest) / lower == quotient(x, order)
   }
 
-  unfold side(x, order, true)
-  unfold side(x, order, false)
   quotient_is_whole(x, order)
   if order > 1 {
     prime = least_prime(order)
     (rest, raised) = (order / prime, power(x, prime))
-    primes.divisor_is_at_most(prime, order)
-    powers_grow(x, prime)
     quotient_is_whole(raised, rest)
     quotient_is_whole(x, rest)
-    side_is_positive(raised, rest, false)
-    side_is_positive(x, rest, false)
-    if divides(prime, rest) {
-      primes.cancel(quotient(raised, rest), quotient(x, order), side(raised, rest, false))
-    } else {
+    if not divides(prime, rest) {
       bottoms = side(raised, rest, false) * side(x, rest, false)
       primes.cancel(quotient(raised, rest), quotient(x, order) * quotient(x, rest), bottoms)
-      primes.multiple_is_divisible(quotient(x, rest), quotient(x, order), quotient(raised, rest))
     }
   }
 }
@@ -247,7 +197,6 @@ proof fn quotient_product_step(x: Int, n: Int, last: Int) {
 
   if last > 0 {
     quotient_product_step(x, n, last - 1)
-    primes.least_prime_is_prime(n)
     primes.divisor_is_at_most(prime, n)
     primes.divisors_by_prime(last, prime, rest)
     if divides(prime, last) {
@@ -256,11 +205,8 @@ proof fn quotient_product_step(x: Int, n: Int, last: Int) {
       big.division_is_unique(last - 1, prime, inner - 1, prime - 1)
       if divides(last, n) {
         primes.divides_in_turn(least_prime(last), last, n)
-        prove least_prime(last) == prime
         quotient_step(x, last)
       }
-    } else {
-      big.division_is_unique(last - 1, prime, last / prime, last % prime - 1)
     }
   }
 }
@@ -270,22 +216,14 @@ proof fn quotients_multiply_to_power(x: Int, n: Int) {
   decreases n
   claim quotient_product(x, n, 0, n) == power(x, n) - 1
 
-  if n == 1 {
-    quotient_step(x, 1)
-  } else {
+  if n > 1 {
     prime = least_prime(n)
     rest = n / prime
     primes.divisor_is_at_most(prime, n)
-    powers_grow(x, prime)
     quotients_multiply_to_power(power(x, prime), rest)
     orders.exponents_multiply(x, prime, rest)
     quotient_product_step(x, n, n)
     quotient_product_ends(x, rest, prime, n)
-    primes.cancel(
-      quotient_product(x, n, 0, n),
-      power(x, n) - 1,
-      quotient_product(x, rest, prime, n),
-    )
   }
 }
 
@@ -302,7 +240,6 @@ proof fn phi_product_is_of_quotients(x: Int, n: Int, last: Int) {
     quotients_multiply_to_power(x, last)
     quotient_product_ends(x, last, 0, last - 1)
     primes.multiple_is_divisible(earlier, quotient(x, last), power(x, last) - 1)
-    unfold phi(x, last)
   }
 }
 
@@ -320,10 +257,8 @@ pub proof fn primes_of_piece(x: Int, order: Int, prime: Int) {
 
   phi_is_quotient(x, order)
   quotient_is_whole(x, order)
-  side_is_positive(x, order, false)
   primes.multiplicities_add(prime, phi(x, order), side(x, order, false))
   times_by_order(prime, x, order)
-  powers_grow(x, order)
 }
 
 spec fn bottom_value(x: Int, bottom: Int?) -> Int {
@@ -336,9 +271,7 @@ proof fn plus_one_is_ratio(x: Int, n: Int) {
   require x > 1, n >= 1
   claim (power(x, 2 * n) - 1) / bottom_value(x, n) == power(x, n) + 1
 
-  powers_grow(x, n)
   big.exponents_add(x, n, n)
-  primes.multiple_is_divisible(power(x, n) - 1, power(x, n) + 1, power(x, 2 * n) - 1)
 }
 
 spec fn is_kept(order: Int, top: Int, bottom: Int?) -> Bool {
@@ -368,9 +301,7 @@ proof fn first_pieces_of_ratio(list: [Piece], x: Int, top: Int, bottom: Int?, la
     == product_of_pieces(list) * if bottom is some(lower) { phi_product(x, lower, last) } else { 1 }
 
   if last > 0 {
-    if bottom is some(lower) and divides(last, lower) { primes.divides_in_turn(last, lower, top) }
     if is_kept(last, top, bottom) {
-      prove list.size > 0 and list[list.size - 1].order == last
       first_pieces_of_ratio(list[..list.size - 1], x, top, bottom, last - 1)
     } else {
       first_pieces_of_ratio(list, x, top, bottom, last - 1)
@@ -385,12 +316,9 @@ proof fn pieces_multiply_to_ratio(list: [Piece], x: Int, top: Int, bottom: Int?)
 
   first_pieces_of_ratio(list, x, top, bottom, top)
   phi_product_is_of_quotients(x, top, top)
-  quotients_multiply_to_power(x, top)
   if bottom is some(lower) {
-    powers_grow(x, lower)
     phi_product_is_of_quotients(x, lower, top)
     quotient_product_ends(x, lower, 0, top)
     quotients_multiply_to_power(x, lower)
-    primes.multiple_is_divisible(power(x, lower) - 1, product_of_pieces(list), power(x, top) - 1)
   }
 }

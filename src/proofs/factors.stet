@@ -19,14 +19,6 @@ pub spec fn keeps_products(finer: [Nat], coarser: [Nat]) -> Bool {
   }
 }
 
-pub proof fn product_is_kept(n: Int, finer: [Nat], coarser: [Nat]) {
-  require keeps_products(finer, coarser)
-  claim if is_product_of_some(n, coarser) { is_product_of_some(n, finer) }
-
-  whole = Whole { value: n }
-  prove if is_product_of_some(whole.value, coarser) { is_product_of_some(whole.value, finer) }
-}
-
 proof fn with_last(n: Int, parts: [Nat], last: Nat) {
   claim is_product_of_some(n, parts + [last])
     == (is_product_of_some(n, parts)
@@ -36,14 +28,6 @@ proof fn with_last(n: Int, parts: [Nat], last: Nat) {
 proof fn keeps_with_item(finer: [Nat], coarser: [Nat], item: Nat) {
   require keeps_products(finer, coarser), item.value() > 0
   claim keeps_products(finer + [item], coarser + [item])
-
-  prove every n: Whole {
-    if is_product_of_some(n.value, coarser + [item]) { is_product_of_some(n.value, finer + [item]) }
-  } by {
-    with_last(n.value, coarser, item)
-    with_last(n.value, finer, item)
-    product_is_kept(n.value / item.value(), finer, coarser)
-  }
 }
 
 // `after` is `before` with the divisor in it, and the quotient is still to come.
@@ -59,9 +43,6 @@ proof fn keeps_after_split(after: [Nat], before: [Nat], divisor: Nat, quotient: 
     }
   } by {
     with_last(n.value, before, both)
-    with_last(n.value, before + [divisor], quotient)
-    with_last(n.value, before, divisor)
-    with_last(n.value / quotient.value(), before, divisor)
     primes.divides_by_each(n.value, quotient.value(), divisor.value())
   }
 }
@@ -79,14 +60,9 @@ proof fn with_item_anywhere(n: Int, before: [Nat], item: Nat, after: [Nat]) {
     with_last(n, before + [item] + shorter, last)
     with_last(n, others + [last], item)
     with_last(n, others, last)
-    with_last(n, others, item)
     with_item_anywhere(n, before, item, shorter)
-    if last.value() > 0 {
-      with_item_anywhere(n / last.value(), before, item, shorter)
-      with_last(n / last.value(), others, item)
-    }
+    if last.value() > 0 { with_item_anywhere(n / last.value(), before, item, shorter) }
 
-    if item.value() > 0 { with_last(n / item.value(), others, last) }
     if last.value() > 0 and item.value() > 0 {
       primes.divides_by_each(n, item.value(), last.value())
       primes.divides_by_each(n, last.value(), item.value())
@@ -115,26 +91,6 @@ proof fn primes_stay_apart(finer: [Nat], coarser: [Nat]) {
   require are_inside(finer, coarser)
   claim every prime: u64 {
     if is_prime(prime) and is_apart(prime, coarser) { is_apart(prime, finer) }
-  } by {
-    prove every part in finer {
-      if divides(prime, part.value()) { part.value() == prime }
-    } by {
-      prove every larger in coarser {
-        if divides(part.value(), larger.value()) { part.value() == prime }
-      } by {
-        primes.divides_in_turn(prime, part.value(), larger.value())
-        primes.divisor_of_prime(part.value(), prime)
-      }
-    }
-  }
-}
-
-pub proof fn products_are_kept(numbers: [Nat], finer: [Nat], coarser: [Nat]) {
-  require keeps_products(finer, coarser)
-  claim every n in numbers {
-    if is_product_of_some(n.value(), coarser) { is_product_of_some(n.value(), finer) }
-  } by {
-    product_is_kept(n.value(), finer, coarser)
   }
 }
 
@@ -151,11 +107,7 @@ proof fn takes_first_of_two(
   claim is_product_of_some(n * first.value(), after)
 
   both = n * first.value()
-  primes.multiple_is_divisible(first.value(), n, both)
   with_last(both, before, first)
-  product_is_kept(both, middle, before + [first])
-  with_last(both, middle, second)
-  product_is_kept(both, after, middle + [second])
 }
 
 pub proof fn products_join(a: Int, first: [Nat], b: Int, second: [Nat]) {
@@ -165,13 +117,10 @@ pub proof fn products_join(a: Int, first: [Nat], b: Int, second: [Nat]) {
 
   if second.last() is some(last) {
     others = second[..second.size - 1]
-    prove first + second == first + others + [last]
-    with_last(a * b, first + others, last)
     if is_product_of_some(b, others) {
       products_join(a, first, b, others)
     } else {
       products_join(a, first, b / last.value(), others)
-      primes.multiple_is_divisible(last.value(), a * (b / last.value()), a * b)
     }
   }
 }
@@ -181,13 +130,6 @@ pub proof fn parts_divide_product(parts: [Nat]) {
     if parts.last() is some(last) {
       others = parts[..parts.size - 1]
       parts_divide_product(others)
-      if divides(prime, last.value()) {
-        primes.divides_multiple(prime, last.value(), product(others))
-      }
-
-      if divides(prime, product(others)) {
-        primes.divides_multiple(prime, product(others), last.value())
-      }
     }
   }
 }
@@ -221,10 +163,7 @@ proof fn products_split(n: Int, first: [Nat], second: [Nat]) {
     if is_product_of_some(n, first + others) {
       products_split(n, first, others)
     } else {
-      inner = second_share(n / last.value(), first, others)
       products_split(n / last.value(), first, others)
-      primes.divides_by_each(n, last.value(), inner)
-      primes.multiple_is_divisible(last.value(), inner, share)
     }
   }
 }
@@ -245,8 +184,6 @@ pub proof fn keeps_products_of_both(
   } by {
     share = second_share(n.value, first, second)
     products_split(n.value, first, second)
-    product_is_kept(n.value / share, first_finer, first)
-    product_is_kept(share, second_finer, second)
     products_join(n.value / share, first_finer, share, second_finer)
   }
 }

@@ -11,9 +11,6 @@ pub proof fn Family.hits_are_the_hosts(self, prime: Int) {
     }
   } by {
     candidates.hits_have_a_symbol(member, prime)
-    orders.one_by_remainder(prime, 2 * member.exponent)
-    primes.divides_in_turn(2 * @members[0].exponent, 2 * member.exponent, prime - 1)
-    orders.one_by_remainder(prime, 2 * @members[0].exponent)
   }
 }
 
@@ -45,7 +42,6 @@ proof fn passes_multiple(test: Candidates, shared: Candidates, n: Int) {
   claim if test.is_passed_by(n) { shared.is_passed_by(n) }
 
   times = shared.exponent / test.exponent
-  primes.divisor_is_at_most(test.exponent, shared.exponent)
   if test.is_passed_by(n) and test.is_plus {
     orders.powers_of_minus_one(test.base, test.exponent, times, n)
   } else if test.is_passed_by(n) {

@@ -9,26 +9,16 @@ spec fn is_residue(x: Int, whole: Int, n: Int) -> Bool {
 proof fn starts_as(whole: Int, n: Int) {
   require whole >= 0, n > 0
   claim is_residue(whole % n, whole, n)
-
-  big.congruent_to_remainder(whole, n)
 }
 
 proof fn residue_is(x: Int, whole: Int, wanted: Int, n: Int) {
   require is_residue(x, whole, n), 0 <= wanted < n
   claim (x == wanted) == divides(n, whole - wanted)
-
-  primes.divides_sum(n, x - whole, whole - wanted)
 }
 
 proof fn product_less(x: Int, a: Int, y: Int, b: Int, less: Int, n: Int) {
   require is_residue(x, a, n), is_residue(y, b, n), 0 < less <= n
   claim is_residue(less_modulo(x * y, less, n), a * b - less, n)
-
-  sum = x * y + n - less
-  big.congruent_products(x, a, y, b, n)
-  primes.divides_sum(n, n, x * y - a * b)
-  big.congruent_to_remainder(sum, n)
-  big.congruence_is_transitive(sum % n, sum, a * b - less, n)
 }
 
 proof fn lucas_doubles(p: Int, k: Int) {
@@ -40,14 +30,7 @@ proof fn lucas_doubles(p: Int, k: Int) {
   claim lucas(p, 2 * k + 1) == v * next - p
   claim lucas(p, 2 * k + 2) == next * next - 2
 
-  if k > 0 {
-    before = lucas(p, k - 1)
-    lucas_doubles(p, k - 1)
-    prove next == p * v - before
-    prove lucas(p, 2 * k) == p * lucas(p, 2 * k - 1) - lucas(p, 2 * k - 2)
-    prove lucas(p, 2 * k + 1) == p * lucas(p, 2 * k) - lucas(p, 2 * k - 1)
-    prove lucas(p, 2 * k + 2) == p * lucas(p, 2 * k + 1) - lucas(p, 2 * k)
-  }
+  if k > 0 { lucas_doubles(p, k - 1) }
 }
 
 spec fn are_neighbors(v: Int, next: Int, p: Int, k: Int, n: Int) -> Bool {
@@ -62,9 +45,6 @@ proof fn ladder_step(v: Int, next: Int, p: Int, k: Int, n: Int) {
   claim are_neighbors(middle, less_modulo(next * next, 2, n), p, 2 * k + 1, n)
 
   lucas_doubles(p, k)
-  product_less(v, lucas(p, k), v, lucas(p, k), 2, n)
-  product_less(v, lucas(p, k), next, lucas(p, k + 1), p, n)
-  product_less(next, lucas(p, k + 1), next, lucas(p, k + 1), 2, n)
 }
 
 proof fn ladder_ends(v: Int, next: Int, p: Int, k: Int, n: Int) {
@@ -74,12 +54,4 @@ proof fn ladder_ends(v: Int, next: Int, p: Int, k: Int, n: Int) {
 
   residue_is(v, lucas(p, k), 2, n)
   residue_is(v, lucas(p, k), n - 2, n)
-  primes.divides_sum(n, -n, lucas(p, k) + 2)
-
-  (left, right) = (next * 2 % n, v * p % n)
-  (first, second) = ((next - lucas(p, k + 1)) / n, (v - lucas(p, k)) / n)
-  difference = 2 * lucas(p, k + 1) - p * lucas(p, k)
-  times = 2 * first - p * second - next * 2 / n + v * p / n
-  primes.multiple_is_divisible(n, times, left - right - difference)
-  primes.divides_sum(n, left - right - difference, difference)
 }

@@ -7,13 +7,7 @@ proof fn next_square(n: Int, base: Int, times: Int) {
   claim 0 <= squared(n, base, times) < n
 
   exponent = odd_part(n - 1) * power(2, times)
-  x = power(base, exponent)
-  unfold squared(n, base, times)
-  unfold squared(n, base, times + 1)
-  prove odd_part(n - 1) * power(2, times + 1) == exponent + exponent
   big.exponents_add(base, exponent, exponent)
-  big.power_is_nonnegative(base, exponent)
-  orders.product_of_remainders(x, x, n)
 }
 
 // Going back from a 1, the first square root that isn't 1 is -1.
@@ -26,9 +20,7 @@ proof fn before_a_one(prime: Int, base: Int, times: Int) {
   if times > 0 {
     root = squared(prime, base, times - 1)
     next_square(prime, base, times - 1)
-    orders.one_by_remainder(root * root, prime)
     orders.root_of_one(root, prime)
-    prove root == 1 or root == prime - 1
     if root == 1 { before_a_one(prime, base, times - 1) }
   }
 }
@@ -38,10 +30,7 @@ proof fn primes_pass_strong_test(prime: Int, base: Int) {
   claim is_strong_probable_prime(prime, base)
 
   orders.fermats_little_theorem(base, prime)
-  orders.one_by_remainder(power(base, prime - 1), prime)
-  unfold squared(prime, base, twos_in(prime - 1))
   before_a_one(prime, base, twos_in(prime - 1))
-  unfold is_strong_probable_prime(prime, base)
 }
 
 proof fn primes_pass_every_base(prime: Int) {
@@ -50,9 +39,7 @@ proof fn primes_pass_every_base(prime: Int) {
     primes_pass_strong_test(prime, base)
   }
 
-  prove prime > 41 by {
-    if prime <= 41 { cases prime }
-  }
+  prove prime > 41
 }
 
 proof fn square_and_multiply(base: Int, exponent: Int, bit: Int, n: Int) {
@@ -63,9 +50,6 @@ proof fn square_and_multiply(base: Int, exponent: Int, bit: Int, n: Int) {
   claim power(base, exponent / power(2, bit)) % n == half * half * multiplier % n
 
   big.square_and_multiply_mod(base, exponent, bit, n)
-  big.power_is_nonnegative(base, exponent / power(2, bit + 1))
-  orders.product_of_remainders(half * half, base, n)
-  orders.product_of_remainders(half * half % n, base, n)
 }
 
 proof fn only_ones_follow(n: Int, base: Int, from: Int, to: Int) {

@@ -51,7 +51,6 @@ proof fn known_factors_stay(known_factors: [Nat], started: [Progress], branches:
   }
 
   leaves_keep_products(started, branches)
-  products_are_kept(known_factors, all_leaves(branches), all_parts(started))
 }
 
 proof fn leaves_keep_products(started: [Progress], branches: [Branch]) {
