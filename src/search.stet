@@ -12,7 +12,8 @@ import ./chain { float_bound }
 import ./family { Family }
 import ./primes { divides, is_prime }
 import ./sieve {
-  Block, Sieve, block_bytes, block_size, has_primes, is_set, prime_bound, sieves_keep_primes,
+  Block, Sieve, block_bytes, block_size, blocks_at_once, has_primes, is_set, prime_bound,
+  sieves_keep_primes,
 }
 import ./squares { Selection, Squares, squares_keep_primes }
 
@@ -20,9 +21,6 @@ const stride_primes: [u64] = [3, 5, 7, 11, 13, 17, 19, 23]
 
 // A progression has to be this long to pay for starting it, and for its last block.
 const shortest_progression: u64 = 4 * block_size
-
-// The sieve fills this many blocks in one go.
-const blocks_at_once = 8
 
 // A core takes about this many candidates at a time.
 const chunk_size: u64 = 1 << 19
@@ -372,6 +370,7 @@ fn Search.search_progression(
 }
 
 inline fn Search.fill(self, first: u64, edit blocks: [Block]) {
+  proved require blocks.size <= blocks_at_once
   claim if kernels_miss_nothing() { sieve.have_primes(blocks, first, @stride) }
 
   @sieve.fill(first, edit blocks)

@@ -13,6 +13,9 @@ pub const prime_bound = 1024
 pub const block_bytes = 512
 pub const block_size = 8 * block_bytes
 
+// A sieve fills up to this many blocks in one go.
+pub const blocks_at_once = 8
+
 // Bit i of byte b stands for the candidate at offset 8 * b + i.
 pub type Block = [u8; block_bytes]
 
@@ -111,7 +114,9 @@ pub spec fn Sieve.keeps_primes(self, stride: Int) -> Bool {
   opaque
 
   every first: u64, blocks: List<Block> {
-    if @filled(first, blocks) returns sieved { have_primes(sieved, first, stride) }
+    if blocks.size <= blocks_at_once and @filled(first, blocks) returns sieved {
+      have_primes(sieved, first, stride)
+    }
   }
 }
 

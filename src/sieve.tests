@@ -38,20 +38,20 @@ test "a block's set bits are listed in order, however many a byte has" (first: u
 
 // This tests sieves_keep_primes, which the proof of the search takes for granted. Only a multiple
 // of a smaller prime may be ruled out.
-test "so they are for every bit of eight blocks, with any stride" (
+test "so they are for every bit of all the blocks, with any stride" (
   first: u64,
   stride: u64,
   is_high: Bool,
 ) {
   start = if is_high { ~first } else { first }
   sieve = Sieve(stride, prime_bound)
-  blocks = sieve.filled(start, [[u8(0); block_bytes]; 8])
+  blocks = sieve.filled(start, [[u8(0); block_bytes]; blocks_at_once])
 
-  var plain = [[u8(255); block_bytes]; 8]
+  var plain = [[u8(255); block_bytes]; blocks_at_once]
   for prime in odd_primes.filter(prime => stride % u64(prime) != 0)[..8 * sieve.groups.size] {
     var offset = 0
     while (i128(start) + i128(stride) * offset) % prime != 0 { offset += 1 }
-    for bit in offset..8 * block_size by prime {
+    for bit in offset..blocks_at_once * block_size by prime {
       plain[bit / block_size][bit % block_size / 8] &= ~(u8(1) << (bit % 8))
     }
   }
