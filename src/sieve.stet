@@ -3,6 +3,8 @@
 // A prime's multiples repeat, so they're kept as a pattern of bits, and a block of the sieve is the
 // AND of the patterns. A test is so quick that clearing single bits, as a sieve would for larger
 // primes, costs more than it saves.
+part proofs/sieve
+
 import ./primes { is_prime }
 import ./rows { Row, minus_product, plus, plus_product, rounded_product, times }
 import ./word
@@ -220,20 +222,4 @@ pub spec fn are_listed(bytes: [u8], positions: [i32], size: Int) -> Bool {
         any position in positions { position == bit }
       }
     }
-}
-
-proof fn table_lists_bits(byte: u8) {
-  claim set_bits.size == 256 and lists_bits(set_bits[byte], byte)
-
-  prove is_table_right
-}
-
-proof fn next_byte_is_listed(bytes: [u8], at: Int, before: [i32], row: [i32; 8], after: [i32]) {
-  require 0 <= at < bytes.size, are_listed(bytes, before, at), lists_bits(row, bytes[at])
-  require after.size == before.size + bytes[at].count_ones(), after[..before.size] == before
-  require every lane in 0..bytes[at].count_ones() {
-    after[before.size + lane] == row[lane] + 8 * at
-  }
-
-  claim are_listed(bytes, after, at + 1)
 }

@@ -6,8 +6,8 @@ import parallel
 import ./candidates { Candidates }
 import ./cyclotomic { Piece, phi }
 import ./factors {
-  Factors, is_apart, parts_divide_product, is_product_of_some, product, keeps_products,
-  keeps_products_of_both, products_join,
+  Factors, is_apart, is_product_of_some, keeps_products, keeps_products_of_both,
+  parts_divide_product, product, products_join,
 }
 import ./known
 import ./number { Number }
