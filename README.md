@@ -57,7 +57,8 @@ the output couldn't be written.
    one. Pieces that have candidates in common are searched together. (src/search.stet,
    src/sieve.stet, src/squares.stet, src/family.stet)
 4. The rest are tested by a word-sized power of b, 64 at a time on every core. The long number is
-   divided only by those that pass. (src/chain.stet, src/batch.stet, src/rounds.stet)
+   divided only by those that pass. (src/chain.stet, src/batch.stet, src/rounds.stet,
+   src/progress.stet)
 5. A long leaf is labeled by powers modulo the b^e - 1 or b^e + 1 that it divides, with Fourier
    transforms in place of long multiplication and division. (src/primality.stet, src/ring.stet,
    src/fourier.stet)
@@ -79,23 +80,56 @@ tree is complete.
 Each of those takes about 3 MB of memory or less.
 
 ## What's proved, checked and tested
-**Proved,** for every run that reaches an answer:
-- Each piece's leaves multiply back to that piece, and every leaf is above 1.
-- Supplied factors are refused exactly when one of them is below 2 or doesn't divide the number.
-- The plain word-sized test says exactly whether a candidate divides the power plus or minus one that
-  it's asked about.
+The proofs cover every run that reaches an answer. They don't say that a run ends, and they rely on
+the claims of Stet's own big integers. The main claims are at the top of `factor` in src/tree.stet,
+`label` in src/primality.stet and `main`. The number theory behind them is in src/primes.stet,
+src/orders.stet and src/proofs/.
 
-**Checked on every run:** each long division that makes a piece is exact, and the pieces multiply to
-the number. The program would stop rather than go on without that. Given that check, it's proved that
-all the leaves multiply back to exactly the number.
+### Proved
+- **The product.** Each piece is the Φd(b) that it's called, by the textbook definition. Its leaves
+  are above 1 and multiply back to it, and the pieces multiply to exactly the number.
+- **Known factors.** They're refused exactly when one of them is below 2 or doesn't divide the number,
+  and then nothing goes to standard output. Otherwise each is a leaf, or a product of leaves.
+- **The shortcut.** Every prime below 2^64 that divides a piece is either tried directly, or is a
+  candidate that passes the piece's test.
+- **The search.** No composite leaf has a factor up to the limit, *provided that the sieve, the
+  squares and the float kernel lose no prime*. Those three are only tested. `kernels_miss_nothing` in
+  src/search.stet says exactly what's taken for granted of them. The proof covers all the rest: the
+  rounds, the families' shared tests, the progressions, the blocks, the batches and the word kernel.
+- **Labels below 3.3 × 10^24.** A leaf that's called composite isn't prime. Any other is called proved
+  prime, and is one of the first 13 primes or passes the strong test to all of them. That only primes
+  do is Sorenson and Webster's published result, and isn't proved here.
+- **Larger labels.** "Proved prime" is only given to a 2^p - 1 that passed the Lucas-Lehmer test, and
+  "probably prime" only after the strong test to base 2 and the Lucas test have both passed.
+  "Composite" is only given to a number that isn't prime or has failed a test. With long division as
+  the arithmetic, the strong test, the Lucas test for a given parameter and the Lucas-Lehmer test each
+  follow their definitions.
+- **No label is stale.** Each is the one that's worked out for its own leaf.
+- **The printing.** The tree is worked out from the command line's values, and a run that exits with 0
+  after that has printed its drawing. The leaves on its lines, with their exponents, multiply back to
+  the number, and each is written out in full after its own label. The last line is "Fully factored."
+  only if every leaf is called proved prime.
 
-**Only tested:**
-- No prime factor up to the limit is missed. The whole search is compared with trial division, and
-  the sieve and the batches with testing each candidate in turn.
-- The labels are right. They're compared with trial division, published primes and pseudoprimes, long
-  division and a separate test in Python.
-- The floats in the batches and the transforms give exact answers. The bounds on their rounding are
-  worked out by hand, in comments. Each long product's digits are measured against the bound first, and
-  it's done by long multiplication if they're too large.
-- A correct supplied factor ends up as a leaf or a product of leaves.
-- Reading the command line and printing the tree. A script multiplies the printed leaves back.
+### Checked as it runs
+- A leaf is only labeled modulo a power plus or minus one that it divides. Otherwise it's labeled by
+  long division.
+- The digits of each long product are measured against the rounding bound before a transform gets
+  them, and they're multiplied the long way if they're too large.
+
+### Only tested
+- **The sieve, the squares and the float kernel,** with the chains that it follows. They're compared
+  with dividing by each prime, with Euler's criterion and with word-sized powers, and the whole search
+  with trial division. The bounds on the floats' rounding are worked out by hand, in comments, and a
+  test checks that the chains keep within them.
+- **The transforms and src/ring.stet,** which label most leaves of over 210 digits or so. They're
+  compared with long multiplication, up to the largest digits that they take. Their rounding bound is
+  worked out by hand too.
+- **That larger labels are right.** It's a published theorem that every prime passes the Lucas test,
+  and that the Lucas-Lehmer test settles 2^p - 1. Choosing the modulus and the Lucas parameter has no
+  proof either. The labels are compared with published primes and pseudoprimes, and with a separate
+  test in Python.
+- That a base is replaced by its *smallest* root, and that known factors which overlap are split
+  further than each would be alone.
+- Reading the numbers on the command line, the labels' words, and the rest of the drawing: its first
+  line, its outline, the pieces' names, and the other things that its last line can say. A script
+  multiplies the printed leaves back.
