@@ -107,5 +107,10 @@ trees = b"".join(subprocess.check_output([os.environ["PROGRAM"], *run.split()]) 
 expected = "ee1ba7d3ce54eae2df3597ee7456e94f200aced581f1b82b05a13d6768dd8718"
 assert hashlib.sha256(trees).hexdigest() == expected
 
+# The search stops once only primes are left, even if they're too long to label in the time that one
+# round takes. Searching this published prime of 7,653 digits to the limit would take days.
+command = [os.environ["PROGRAM"], "5", "10949", "--repunit", "--limit", "1e19"]
+assert b"probably prime" in subprocess.check_output(command, timeout=120)
+
 # The longest prime that's tried, which takes 44,495 squarings with none of them wrong.
 assert b"proved prime" in subprocess.check_output([os.environ["PROGRAM"], "2", "44497"])
