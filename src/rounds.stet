@@ -68,8 +68,17 @@ spec fn are_searched(pieces: [Progress], given: [Progress], limit: Int) -> Bool 
   }
 }
 
+// Whether the piece has no labels, though its search has already cost more than they could. If it
+// has only primes left, then the rest of that search is wasted.
+spec fn is_label_overdue(progress: Progress, searched: Int) -> Bool {
+  tried = searched / (2 * progress.piece.exponent)
+  progress.labels is none
+    and every part in progress.factors.parts { 64_000 * part.limbs.size * part.limbs.size <= tried }
+}
+
 // Takes the search from `searched` on to `most`.
 fn search_round(edit pieces: [Progress], searched: u64, most: u64) {
+  proved require every piece in pieces { not is_label_overdue(piece, searched) }
   claim every at, piece in pieces {
     piece.follows((old pieces)[at])
       and if kernels_miss_nothing() and (old pieces)[at].is_searched_to(searched) {
@@ -98,7 +107,7 @@ fn unfinished(pieces: [Progress]) -> List<Candidates> {
 fn is_worth_labeling(progress: Progress, range: u64) -> Bool {
   count = range / progress.piece.step()
   progress.factors.parts.all(part => {
-    words = F64(part.limbs.size)
-    1000.0 * words * words * min(words, 64.0) <= F64(count)
+    words = i128(part.limbs.size)
+    1000 * words * words * min(words, 64) <= count
   })
 }
