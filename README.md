@@ -21,9 +21,9 @@ that algebra guarantees, and then tries only the divisors that each piece allows
 | `out/cyclo 10 1000 --repunit` | (10^1000 - 1)/9, a thousand ones in a row |
 
 The base is from 2 to 2^64 - 1, and the exponent from 1 to 2^32 - 1. `--limit` is the largest divisor
-to try, and is 1e11 unless you give another. A composite leaf is printed in full, so that you can take
-it to another program. To continue the work, put any factors that you know after the exponent. They
-may be composite, and of any length.
+to try, and is 1e11 unless you give another. The search stops sooner if only primes are left. A
+composite leaf is printed in full, so that you can take it to another program. To continue the work,
+put any factors that you know after the exponent. They may be composite, and of any length.
 
     $ out/cyclo 2 67 --limit 1e6
     2^67 - 1  (21 digits)

@@ -50,7 +50,7 @@ fn search_together(given: [Progress], limit: u64) -> List<Progress> {
 
     most = round_end(searched, step, limit)
     pieces.parallel_each((_, edit piece) => {
-      if is_worth_labeling(piece, most - searched) { piece.label() }
+      if is_worth_labeling(piece, most) { piece.label() }
     })
 
     prove are_searched(pieces, given, searched)
@@ -101,11 +101,11 @@ fn unfinished(pieces: [Progress]) -> List<Candidates> {
   pieces.filter_map(progress => if progress.is_finished() { none } else { progress.piece })
 }
 
-// Labeling a long number can take far longer than the round that it might save. It costs about as
-// much as trying 1,000 candidates for the cube of the number's size in words, until transforms make
-// that a square.
-fn is_worth_labeling(progress: Progress, range: u64) -> Bool {
-  count = range / progress.piece.step()
+// Labeling a long number can take far longer than the search that it might save, so it's weighed
+// against the whole search up to `most`. It costs about as much as trying 1,000 candidates for the
+// cube of the number's size in words, until transforms make that a square.
+fn is_worth_labeling(progress: Progress, most: u64) -> Bool {
+  count = most / progress.piece.step()
   progress.factors.parts.all(part => {
     words = i128(part.limbs.size)
     1000 * words * words * min(words, 64) <= count
