@@ -101,14 +101,15 @@ src/orders.stet and src/proofs/.
   do is Sorenson and Webster's published result, and isn't proved here.
 - **Larger labels.** "Proved prime" is only given to a 2^p - 1 that passed the Lucas-Lehmer test, and
   "probably prime" only after the strong test to base 2 and the Lucas test have both passed.
-  "Composite" is only given to a number that isn't prime or has failed a test. With long division as
-  the arithmetic, the strong test, the Lucas test for a given parameter and the Lucas-Lehmer test each
-  follow their definitions.
-- **No label is stale.** Each is the one that's worked out for its own leaf.
-- **The printing.** The tree is worked out from the command line's values, and a run that exits with 0
-  after that has printed its drawing. The leaves on its lines, with their exponents, multiply back to
-  the number, and each is written out in full after its own label. The last line is "Fully factored."
-  only if every leaf is called proved prime.
+  "Composite" is only given to a number that isn't prime, has failed one of those three tests, or for
+  which no Lucas parameter was found. With long division as the arithmetic, the strong test, the Lucas
+  test for a given parameter and the Lucas-Lehmer test each follow their definitions.
+- **No label is stale, or skipped.** Each is the one that `label` gives its own leaf.
+- **The printing.** Once the command line is accepted, the tree is worked out from its values. Unless a
+  factor is refused or the output can't be written, the run prints the drawing and exits with 0. The
+  leaves on its lines, with their exponents, multiply back to the number, and each is written out in
+  full after its own label. The last line is "Fully factored." only if every leaf is called proved
+  prime. If any is called composite, it ends with "left, with no factor up to" and the limit.
 
 ### Checked as it runs
 - A leaf is only labeled modulo a power plus or minus one that it divides. Otherwise it's labeled by

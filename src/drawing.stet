@@ -136,6 +136,11 @@ fn summary(tree: Tree) -> Text {
     }
   }
 
+  // If a composite is left, it says so, and how far the search went.
+  claim if any branch in tree.branches { branch.labels.has(:composite) } {
+    result.ends_with(" left, with no factor up to " + "{tree.limit}".with_commas() + ".")
+  }
+
   labels = tree.branches.flat_map(branch => branch.labels)
   composites = labels.count(label => label is :composite)
   if labels.is_empty() { return "The number is 1, which has no prime factors." }

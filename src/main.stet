@@ -41,10 +41,14 @@ fn main() -> u8 {
     }
   }
 
+  // Every command line that's accepted gets a tree, or a refusal.
+  claim after cli.read<Options>(_, _, _, _, _) returned _ { tree.factor called }
+
   // Nothing is drawn or printed until there's a tree, and then what's printed is its drawing.
   claim before io.with_stdout(_) { tree.factor returned _ }
   claim if tree.factor failed _ { result == 1 and io.printed() == "" }
   claim every tree.factor returned found { result != 0 or io.printed() == drawing.draw(found) }
+  claim tree.factor never returned _ or result == 0 or io.with_stdout failed _
 
   options = cli.read<Options>("cyclo") catch e { return cli.report(e) }
   number = options.number()

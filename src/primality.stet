@@ -95,12 +95,14 @@ pub fn label(n: Nat, multiple: Multiple? = none) -> Label {
     passes_strong_test(n, 2) returned true and passes_lucas_test_with(n) returned true
   }
 
-  // A number that's called composite has a factor, or has failed a test.
+  // A number that's called composite has a factor, has failed a test or has no Lucas parameter.
   claim if result is :composite {
     not is_prime(n.value())
       or passes_strong_test(n) returned false
-      or passes_lucas_test(n) returned false
-      or is_mersenne_prime(n) returned false
+      or lucas_parameter(n) returned none
+      or passes_lucas_test_with(n) returned false
+      or (n.value() == power(2, n.bit_length()) - 1
+        and passes_lucas_lehmer(n.bit_length()) returned false)
   }
 
   if n.to_u64() is some(small) {
@@ -192,8 +194,15 @@ fn word_passes_strong_test(n: u64, base: u64) -> Bool {
 
 // Settles whether an n = 2^bits - 1 above 3 is prime.
 fn is_mersenne_prime(n: Nat) -> Bool {
+  proved require n.value() > 3 and n.value() == power(2, n.bit_length()) - 1
+  claim passes_lucas_lehmer(n.bit_length()) returned result or not (result or is_prime(n.value()))
+
   bits = n.bit_length()
-  if word.prime_factors(bits) != [bits] { return false }
+  factor = word.smallest_factor(bits)
+  if factor != bits {
+    proof mersenne_has_divisor(bits, factor)
+    return false
+  }
 
   if Ring.of(2, bits, is_plus: false) is some(ring) {
     passes_lucas_lehmer(bits, ring)

@@ -90,6 +90,9 @@ pub fn Progress.divide_out(edit self, hits: [u64]) {
 fn label_in(piece: Candidates, part: Nat) -> Label {
   claim is_settled_as(part.value(), result)
 
+  // No leaf gets its label any other way, however long it is.
+  claim primality.label(part) returned result
+
   primality.label(part, Multiple {
     base: piece.base,
     exponent: piece.exponent,

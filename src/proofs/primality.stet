@@ -75,3 +75,14 @@ proof fn no_minus_one_before(n: Int, base: Int, end: Int) {
     only_ones_follow(n, base, times + 1, end + 1)
   }
 }
+
+// 2^factor - 1 divides 2^bits - 1.
+proof fn mersenne_has_divisor(bits: Int, factor: Int) {
+  require 1 < factor < bits, divides(factor, bits)
+  claim not is_prime(power(2, bits) - 1)
+
+  divisor = power(2, factor) - 1
+  big.exponents_add(2, factor, bits - factor)
+  orders.one_stays_one(2, factor, bits / factor, divisor)
+  if is_prime(power(2, bits) - 1) { primes.divisor_of_prime(divisor, power(2, bits) - 1) }
+}
