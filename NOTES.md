@@ -9,6 +9,12 @@
   cyclotomic pieces, so they aren't split off. They can be given as known factors.
 - **How large may the inputs be?** The spec speaks of word-sized modular powers, so the base and the
   limit fit in 64 bits. The exponent fits in 32, which allows numbers of over a billion digits.
+- **Should a leaf that's too long to label be printed without a label?** The spec wants a label on
+  each leaf, so nothing is printed until they all have one. For a piece of a million digits that
+  takes over an hour, even if the search found its small factors at once. The alternative is a
+  fourth label, such as "not tested".
+- **Does continuing the work include skipping what's been searched?** The spec names only known
+  factors, so each run searches from 2 again. The alternative is an option that says where to start.
 
 ## Rules that must always hold
 1. The leaves multiply back to exactly the number that I asked for.
@@ -22,5 +28,6 @@
 ## Other rules
 - A piece that equals 1, which only Φ1(2) does, is left out of the tree.
 - A prime that divides several pieces is shown under each of them.
+- The last line counts a repeated composite each time, so the one line `15^2` is two composites.
 - A known factor may be given twice, or be the whole number. Each is checked by itself, so giving a
   prime twice doesn't say that its square divides the number. 0 and 1 are refused.

@@ -23,7 +23,8 @@ that algebra guarantees, and then tries only the divisors that each piece allows
 The base is from 2 to 2^64 - 1, and the exponent from 1 to 2^32 - 1. `--limit` is the largest divisor
 to try, and is 1e11 unless you give another. The search stops sooner if only primes are left. A
 composite leaf is printed in full, so that you can take it to another program. To continue the work,
-put any factors that you know after the exponent. They may be composite, and of any length.
+put any factors that you know after the exponent. They may be composite, and as long as the system
+lets an argument be, which on Linux is 131,071 digits.
 
     $ out/cyclo 2 67 --limit 1e6
     2^67 - 1  (21 digits)
@@ -40,7 +41,7 @@ put any factors that you know after the exponent. They may be composite, and of 
     cyclo: 193707723 doesn't divide 2^67 - 1
 
 It exits with 0 if it printed a tree, 1 if a factor was refused, 2 for a wrong command line and 3 if
-the output couldn't be written.
+the output couldn't be written. A closed pipe, as with `| head`, ends it quietly with 141.
 
 | Label | What it means |
 |-|-|

@@ -23,3 +23,8 @@ test ! -s out
 
 expect_exit 2 1 5
 test ! -s out
+
+# The tree can't be written, since standard output is closed.
+code=0
+"$PROGRAM" 10 5 >&- 2> err || code=$?
+[ "$code" = 3 ] || { echo "lost output: exit code $code, and not 3: $(cat err)"; exit 1; }
