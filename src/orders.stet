@@ -135,7 +135,6 @@ pub proof fn order_of_power(base: Int, factor: Int, prime: Int) {
   expected = if divides(factor, order) { order / factor } else { order }
   if found > 0 {
     exponents_multiply(base, factor, found)
-    ones_repeat(base, factor * found, prime)
     primes.cancel_prime(order, factor, found)
   }
 
@@ -280,7 +279,6 @@ proof fn inner_terms_vanish(x: Int, prime: Int, last: Int) {
   if last > 0 {
     inner_terms_vanish(x, prime, last - 1)
     choose_one_first(prime, last)
-    primes.multiple_is_divisible(prime, choose(prime - 1, last - 1), last * choose(prime, last))
     primes.prime_divides_product(prime, last, choose(prime, last))
     primes.divides_multiple(prime, choose(prime, last), power(x, last))
   }

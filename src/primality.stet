@@ -227,7 +227,6 @@ fn passes_lucas_lehmer(bits: Int, modulo: any Modular) -> Bool {
     modulo.square(edit s, 1, 2)
   }
 
-  proof if n > 2 and bits >= 2 { residue_is(modulo.meaning(s), lucas_lehmer(bits - 2), 0, n) }
   modulo.value(s).is_zero()
 }
 
@@ -337,10 +336,6 @@ fn passes_lucas_test_with(n: Nat, p: u32, modulo: any Modular) -> Bool {
 
   // These are V(k) and V(k + 1), where k is the bits of `odd` that have been read.
   var v = modulo.residue(two), next = modulo.residue(Nat.from_u64(p))
-  proof if is_exact {
-    starts_as(2, n.value())
-    starts_as(p, n.value())
-  }
 
   for bit in reverse 0..odd.bit_length() {
     invariant if is_exact {

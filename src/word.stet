@@ -8,6 +8,7 @@ pub fn smallest_factor(n: Int) -> Int {
 
   var trial = 2
   while trial <= n / trial {
+    // No factor has been passed over.
     invariant 2 <= trial <= least_prime(n)
 
     if n % trial == 0 { return trial }
@@ -66,6 +67,7 @@ pub fn divisors(n: Int) -> List<Int> {
       divides(divisor, n) and divisor > root and n / divisor < small
     }
 
+    // Neither list has missed a divisor so far.
     invariant every divisor in 1..small {
       if divides(divisor, n) { low.has(divisor) }
     }

@@ -55,8 +55,9 @@ proof fn newton_step(q: u64, inverse: u64, step: Int) {
     wraps = (factor - (2 - q * inverse)) / radix()
     carried = inverse * factor / radix()
     prove factor == 2 - q * inverse + wraps * radix()
-    prove next == inverse * factor - carried * radix()
     rest = q * inverse * wraps - q * carried
+
+    // The new error is the old one squared, apart from multiples of 2^64.
     prove q * inverse - 1 == error * modulus
     prove q * next - 1 == rest * radix() - error * error * (modulus * modulus)
     prove divides(longer, radix()) and divides(longer, modulus * modulus)

@@ -8,7 +8,6 @@ proof fn primes_are_candidates(piece: Piece, candidates: Candidates, prime: Int)
   claim divides(prime, 2 * candidates.exponent) or candidates.is_hit(prime)
 
   (base, exponent) = (piece.base, candidates.exponent)
-  primes.prime_divides_product(prime, 2, exponent)
   if not divides(prime, 2 * exponent) {
     cyclotomic.primes_of_piece(base, piece.order, prime)
     orders.order_divides_prime_less_one(base, prime)
@@ -17,6 +16,7 @@ proof fn primes_are_candidates(piece: Piece, candidates: Candidates, prime: Int)
       big.exponents_add(base, exponent, exponent)
       orders.root_of_one(power(base, exponent), prime)
     } else {
+      // The order is odd, so it and 2 divide prime - 1 together.
       primes.two_is_prime()
       primes.divisors_by_prime(exponent, 2, (prime - 1) / 2)
       primes.divides_by_each(prime - 1, 2, exponent)

@@ -153,7 +153,6 @@ proof fn quotient_step(x: Int, order: Int) {
     prime = least_prime(order)
     (rest, raised) = (order / prime, power(x, prime))
     quotient_is_whole(raised, rest)
-    quotient_is_whole(x, rest)
     if not divides(prime, rest) {
       bottoms = side(raised, rest, false) * side(x, rest, false)
       primes.cancel(quotient(raised, rest), quotient(x, order) * quotient(x, rest), bottoms)
@@ -219,7 +218,6 @@ proof fn quotients_multiply_to_power(x: Int, n: Int) {
   if n > 1 {
     prime = least_prime(n)
     rest = n / prime
-    primes.divisor_is_at_most(prime, n)
     quotients_multiply_to_power(power(x, prime), rest)
     orders.exponents_multiply(x, prime, rest)
     quotient_product_step(x, n, n)

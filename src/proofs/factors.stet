@@ -59,7 +59,6 @@ proof fn with_item_anywhere(n: Int, before: [Nat], item: Nat, after: [Nat]) {
     prove before + after == others + [last]
     with_last(n, before + [item] + shorter, last)
     with_last(n, others + [last], item)
-    with_last(n, others, last)
     with_item_anywhere(n, before, item, shorter)
     if last.value() > 0 { with_item_anywhere(n / last.value(), before, item, shorter) }
 

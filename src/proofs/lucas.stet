@@ -6,11 +6,6 @@ spec fn is_residue(x: Int, whole: Int, n: Int) -> Bool {
   0 <= x < n and big.is_congruent(x, whole, n)
 }
 
-proof fn starts_as(whole: Int, n: Int) {
-  require whole >= 0, n > 0
-  claim is_residue(whole % n, whole, n)
-}
-
 proof fn residue_is(x: Int, whole: Int, wanted: Int, n: Int) {
   require is_residue(x, whole, n), 0 <= wanted < n
   claim (x == wanted) == divides(n, whole - wanted)

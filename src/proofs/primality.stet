@@ -84,5 +84,4 @@ proof fn mersenne_has_divisor(bits: Int, factor: Int) {
   divisor = power(2, factor) - 1
   big.exponents_add(2, factor, bits - factor)
   orders.one_stays_one(2, factor, bits / factor, divisor)
-  if is_prime(power(2, bits) - 1) { primes.divisor_of_prime(divisor, power(2, bits) - 1) }
 }
