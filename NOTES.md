@@ -1,20 +1,7 @@
 # Notes
 
 ## Open questions about the spec
-- **Is a thousand ones in a row a power minus one?** It's (10^1000 - 1)/9, so `--repunit` asks for
-  (b^n - 1)/(b - 1), beside the two forms that the spec names.
-- **How far should the search go?** The spec doesn't say. `--limit` bounds the divisors that are
-  tried, and a composite leaf is an ordinary answer, with exit code 0.
-- **Do Aurifeuillean factors count as factors that algebra guarantees?** The spec names only the
-  cyclotomic pieces, so they aren't split off. They can be given as known factors.
-- **How large may the inputs be?** The spec speaks of word-sized modular powers, so the base and the
-  limit fit in 64 bits. The exponent fits in 32, which allows numbers of over a billion digits.
-- **Should a leaf that's too long to label be printed without a label?** The spec wants a label on
-  each leaf, so nothing is printed until they all have one. For a piece of a million digits that
-  takes over an hour, even if the search found its small factors at once. The alternative is a
-  fourth label, such as "not tested".
-- **Does continuing the work include skipping what's been searched?** The spec names only known
-  factors, so each run searches from 2 again. The alternative is an option that says where to start.
+None. The owner has settled the earlier ones, and the answers are under "Other rules".
 
 ## Rules that must always hold
 1. The leaves multiply back to exactly the number that I asked for.
@@ -24,6 +11,9 @@
    called composite isn't.
 4. A factor that I supply is refused if it doesn't divide the number, and no tree is printed.
 5. A correct factor that I supply is never refused or wasted: it's a leaf, or a product of leaves.
+6. With `--hunt D`, no composite leaf of 2D digits or fewer is ever printed. Rules 1 to 5 hold
+   whatever the hunt finds or misses.
+7. The same command prints the same tree every time, on any number of cores.
 
 ## Other rules
 - A piece that equals 1, which only Φ1(2) does, is left out of the tree.
@@ -31,3 +21,16 @@
 - The last line counts a repeated composite each time, so the one line `15^2` is two composites.
 - A known factor may be given twice, or be the whole number. Each is checked by itself, so giving a
   prime twice doesn't say that its square divides the number. 0 and 1 are refused.
+- Aurifeuillean factors aren't split off by algebra.
+- Every leaf gets one of the three labels, however long that takes.
+- Known factors don't make the search skip anything.
+- `--hunt D` takes a whole number from 10 to 40. It finds at least nine in ten of the primes of D
+  digits, and misses one of D - 5 digits or fewer less than once in a thousand times.
+- The hunt starts once the known factors are accepted and the search is over. It takes in every
+  composite leaf, even one that I supplied or that the hunt split off. It seeks short factors in all of
+  them before long ones in any, uses every core, and stops once only primes are left.
+- Each split is written to standard error at once, before its parts are labeled. The line has the
+  smaller part, which may be composite, and which a later run accepts as a known factor.
+- A find is divided out of its piece as often as it goes, and gets one line however often that is.
+- The lines on standard error may come in another order on another number of cores.
+- If a composite is left after a hunt, one more line at the end gives D. The exit code is still 0.
