@@ -6,7 +6,7 @@
 import big { Integer, Nat }
 import ./factors { is_above_one }
 import ./montgomery { Modulus, Residues, add, subtract }
-import ./plan { Plan }
+import ./plan { Plan, giants_at_once }
 
 pub const batch_size = 8
 
@@ -15,7 +15,7 @@ pub const batch_size = 8
 pub fn find_divisor(n: Nat, plan: Plan, batch: Size) -> Nat? {
   var curves = Curves(n, batch)
   point = curves.multiple_of_start(plan.multiplier)
-  curves.proper_divisor(point.z)
+  curves.proper_divisor(point.z) else curves.proper_divisor(curves.second_stage(point, plan))
 }
 
 // Curves of Montgomery's form, B y^2 = x^3 + A x^2 + x. `shape` is (A + 2) / 4, and `start` is the
@@ -108,8 +108,7 @@ fn Curves.add_unscaled(edit self, edit p: Point, q: Point) {
 // Takes two points that differ by the start. Replaces p with 2 p, and q with p + q.
 fn Curves.climb(edit self, edit p: Point, edit q: Point) {
   @add_unscaled(edit q, p)
-  @modulus.multiply(edit @left, q.z, @start)
-  swap(edit q.z, edit @left)
+  @modulus.scale(edit q.z, @start, edit @left)
   @double(edit p)
 }
 
@@ -117,7 +116,7 @@ fn Curves.multiple_of_start(edit self, multiplier: Nat) -> Point {
   require not multiplier.is_zero()
 
   // These are the start times k and k + 1, where k is the bits that have been read.
-  var low = Point { x: @start, z: @modulus.residues(List.filled(batch_size, Nat.from_u64(1))) }
+  var low = Point { x: @start, z: @modulus.ones() }
   var high = copy low
   @double(edit high)
   for bit in reverse 0..multiplier.bit_length() - 1 {
@@ -125,4 +124,74 @@ fn Curves.multiple_of_start(edit self, multiplier: Nat) -> Point {
   }
 
   low
+}
+
+// Takes points that are evenly spaced. Replaces `last` with the next one, and `before` with `last`.
+fn Curves.advance(edit self, edit before: Point, edit last: Point, step: Point) {
+  var next = copy last
+  @add_unscaled(edit next, step)
+  @modulus.scale(edit next.x, before.z, edit @left)
+  @modulus.scale(edit next.z, before.x, edit @left)
+  before = replace(edit last, next)
+}
+
+// Returns a multiple of each prime modulo which the point's order is one of the plan's larger
+// primes. If that order is g + b or g - b, then g times the point has the same x as b times it.
+fn Curves.second_stage(edit self, point: Point, plan: Plan) -> Residues {
+  (babies, giant_step) = @baby_steps(point, plan)
+  var giant = copy giant_step, next_giant = copy giant_step
+  @double(edit next_giant)
+
+  var product = @modulus.ones()
+  for group in plan.pairs.chunks(giants_at_once) {
+    var points = copy babies
+    for _ in group {
+      points.push(giant)
+      @advance(edit giant, edit next_giant, giant_step)
+    }
+
+    xs = @with_common_z(points)
+    for at, positions in group {
+      for position in positions {
+        subtract(edit @difference, xs[babies.size + at], xs[position])
+        @modulus.scale(edit product, @difference, edit @left)
+      }
+    }
+  }
+
+  product
+}
+
+// Returns the point times each baby step, and the point times the giant step.
+fn Curves.baby_steps(edit self, point: Point, plan: Plan) -> (List<Point>, Point) {
+  var twice = copy point
+  @double(edit twice)
+
+  // These start as the point times -1 and 1, and go through its odd multiples.
+  var before = copy point, last = copy point
+  var babies = List<Point>()
+  for step in 1..plan.giant_step / 2 by 2 {
+    if plan.baby_steps.get(babies.size) == step { babies.push(last) }
+    @advance(edit before, edit last, twice)
+  }
+
+  @double(edit last)
+  (babies, last)
+}
+
+// Returns each point's x times all the other points' z, so that they compare by subtraction alone.
+fn Curves.with_common_z(edit self, points: [Point]) -> List<Residues> {
+  var xs = points.map(point => point.x)
+  var earlier = @modulus.ones(), later = @modulus.ones()
+  for at, point in points {
+    @modulus.scale(edit xs[at], earlier, edit @left)
+    @modulus.scale(edit earlier, point.z, edit @left)
+  }
+
+  for at, point in reverse points {
+    @modulus.scale(edit xs[at], later, edit @left)
+    @modulus.scale(edit later, point.z, edit @left)
+  }
+
+  xs
 }

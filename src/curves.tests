@@ -35,6 +35,39 @@ test "the first stage finds a prime with just the curves whose orders are smooth
   }
 }
 
+fn after_both_stages(prime: u64, plan: Plan, batch: Size) -> List<u64> {
+  var curves = Curves(stubborn.mul(Nat.from_u64(prime)), batch)
+  point = curves.multiple_of_start(plan.multiplier)
+  product = curves.second_stage(point, plan)
+  curves.modulus.common_divisors(product).map(word_of)
+}
+
+test "the second stage finds a prime if one larger factor is left of the order" {
+  prime: u64 = 200_003
+  plan = Plan(105)
+  batch = each(0, 1)
+  for lane, divisor in after_both_stages(prime, plan, batch) {
+    left = left_over(group_order(6 + 8 * batch + lane, prime), plan)
+    if word.prime_factors(left).any(factor => factor > 10_500 + 210) { expect divisor == 1 }
+    if 105 < left <= 10_500 and word.smallest_factor(left) == left { expect divisor == prime }
+  }
+}
+
+// The largest factor of the first curve's order was worked out in Python, with y as well as x.
+table Edge     | bound: plan.Bound | prime: u64 | factor: Int {
+  short_last   | 1200              | 1_439_371  | 119_981
+  short_beyond | 1200              | 1_444_477  | 120_427
+  long_first   | 13_000            | 156_257    | 13_063
+  long_last    | 13_000            | 15_588_557 | 1_299_169
+  long_beyond  | 13_000            | 15_636_587 | 1_303_171
+}
+
+test "the second stage goes from end to end, with giant steps of either length" {
+  edge = each(Edge.all)
+  expect after_both_stages(edge.prime, Plan(edge.bound), 0)[0]
+    == if edge.factor <= 100 * edge.bound { edge.prime } else { 1 }
+}
+
 test "a curve that finds all of n hasn't found a divisor" {
   expect find_divisor(Nat.from_u64(1009 * 1013), Plan(2000), 0) is none
   expect find_divisor(stubborn, Plan(105), 0) is none

@@ -61,6 +61,8 @@ fn digits_of(take n: Nat, count: Size, bits: Size) -> List<F64> {
 
 pub fn Modulus.zeros(self) -> Residues { List.filled(@digits.size, [0.0; 8]) }
 
+pub fn Modulus.ones(self) -> Residues { @residues(List.filled(8, Nat.from_u64(1))) }
+
 // Returns carried residues that stand for these eight numbers.
 pub fn Modulus.residues(self, numbers: [Nat]) -> Residues {
   require numbers.size == 8
@@ -99,6 +101,12 @@ pub simd fn subtract(edit out: [Row], a: [Row], b: [Row]) {
   require a.size == out.size, b.size == out.size
 
   for at in 0..out.size { out[at] = minus(a[at], b[at]) }
+}
+
+// Multiplies x in place.
+pub fn Modulus.scale(self, edit x: Residues, factor: [Row], edit scratch: Residues) {
+  @multiply(edit scratch, x, factor)
+  swap(edit x, edit scratch)
 }
 
 // Each of a and b is carried, or is the sum or difference of two that are. The product is carried.

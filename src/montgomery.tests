@@ -65,9 +65,8 @@ test "so they are with the largest digits, at the longest that each radix is use
 test "each lane stands for its own number" {
   modulus = Modulus(Nat.from_u64(3 * 5 * 7))
   a = modulus.residues([u64(0), 1, 2, 3, 4, 5, 104, 105].map(n => Nat.from_u64(n)))
-  ones = modulus.residues(List.filled(8, one))
   var less = modulus.zeros()
-  subtract(edit less, modulus.checked_product(a, a), ones)
+  subtract(edit less, modulus.checked_product(a, a), modulus.ones())
   expect modulus.common_divisors(less).map(divisor => divisor.decimal())
     == ["1", "105", "3", "1", "15", "3", "105", "1"]
 }

@@ -19,3 +19,21 @@ test "the multiplier is the least common multiple of the numbers up to the bound
 
   expect Plan(bound).multiplier == multiple
 }
+
+test "the second stage pairs up just the primes between the two bounds" {
+  bound = each(105, 1077, 3999, 4000, 13_000)
+  plan = Plan(bound)
+  wanted = Set.of(primes_in(bound + 1, 100 * bound + 1).map(prime => Int(prime)))
+  var reached = Set<Int>()
+  for giant, positions in plan.pairs {
+    middle = (giant + 1) * plan.giant_step
+    for at in positions {
+      primes =
+        [middle - plan.baby_steps[at], middle + plan.baby_steps[at]].filter(n => wanted.has(n))
+      expect not primes.is_empty()
+      reached.extend(primes)
+    }
+  }
+
+  expect reached.size == wanted.size
+}
