@@ -1,3 +1,4 @@
+import ./plan { Bound }
 import ./word
 
 // The curves never find this prime, 2^89 - 1.
@@ -54,12 +55,12 @@ test "the second stage finds a prime if one larger factor is left of the order" 
 }
 
 // The largest factor of the first curve's order was worked out in Python, with y as well as x.
-table Edge     | bound: plan.Bound | prime: u64 | factor: Int {
-  short_last   | 1200              | 1_439_371  | 119_981
-  short_beyond | 1200              | 1_444_477  | 120_427
-  long_first   | 13_000            | 156_257    | 13_063
-  long_last    | 13_000            | 15_588_557 | 1_299_169
-  long_beyond  | 13_000            | 15_636_587 | 1_303_171
+table Edge     | bound: Bound | prime: u64 | factor: Int {
+  short_last   | 1200         | 1_439_371  | 119_981
+  short_beyond | 1200         | 1_444_477  | 120_427
+  long_first   | 13_000       | 156_257    | 13_063
+  long_last    | 13_000       | 15_588_557 | 1_299_169
+  long_beyond  | 13_000       | 15_636_587 | 1_303_171
 }
 
 test "the second stage goes from end to end, with giant steps of either length" {
