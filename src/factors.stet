@@ -113,6 +113,30 @@ pub fn Factors.split_off(edit self, divisor: Nat) {
   @parts = parts
 }
 
+// Splits the parts until any two are equal or share no factor.
+pub fn Factors.split_overlaps(edit self) {
+  claim @whole == old @whole and is_finer(@parts, old @parts)
+
+  for divisor in coprime_basis(@parts) { @divide_out(divisor) }
+}
+
+// Returns numbers above 1 that share no factor, and of which each given number is a product.
+fn coprime_basis(take pending: List<Nat>) -> List<Nat> {
+  var basis = List<Nat>()
+  while pending.pop() is some(next) {
+    if not is_above_one(next) { continue }
+    if basis.find_where(other => is_above_one(other.gcd(next))) is some(at) {
+      other = basis.swap_remove(at)
+      common = other.gcd(next)
+      pending.extend([exact_quotient(other, common), exact_quotient(next, common), common])
+    } else {
+      basis.push(next)
+    }
+  }
+
+  basis
+}
+
 pub fn is_above_one(n: Nat) -> Bool { n.compare(Nat.from_u64(1)) > 0 }
 
 // Returns n / divisor, if that's a whole number above 1.

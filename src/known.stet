@@ -1,7 +1,6 @@
 // Factors that the user already knows. One may be composite, or be spread over several pieces.
 import big { Nat }
 import ./factors { Factors, is_above_one, is_finer, is_product_of_some }
-import ./number { exact_quotient }
 import ./primes { divides }
 
 // Says which of the known factors is wrong, and why.
@@ -34,22 +33,5 @@ pub fn apply(shares: [Nat], edit factors: Factors) {
 
   for share in shares { factors.split_off(share) }
 
-  for divisor in coprime_basis(factors.parts) { factors.divide_out(divisor) }
-}
-
-// Returns numbers above 1 that share no factor, and of which each given number is a product.
-fn coprime_basis(take pending: List<Nat>) -> List<Nat> {
-  var basis = List<Nat>()
-  while pending.pop() is some(next) {
-    if not is_above_one(next) { continue }
-    if basis.find_where(other => is_above_one(other.gcd(next))) is some(at) {
-      other = basis.swap_remove(at)
-      common = other.gcd(next)
-      pending.extend([exact_quotient(other, common), exact_quotient(next, common), common])
-    } else {
-      basis.push(next)
-    }
-  }
-
-  basis
+  factors.split_overlaps()
 }
