@@ -87,6 +87,24 @@ pub fn Progress.divide_out(edit self, hits: [u64]) {
   if factors.parts != @factors.parts { (@factors, @labels) = (factors, none) }
 }
 
+// Divides out a factor that the search didn't look for, and then whatever else that shows.
+pub fn Progress.split(edit self, divisor: Nat) {
+  var factors = copy @factors
+  factors.divide_out(divisor)
+  factors.split_overlaps()
+  (@factors, @labels) = (factors, none)
+}
+
+pub fn Progress.composites(self) -> List<Nat> {
+  labels = @labels else panic("the piece has been labeled")
+  var composites = List<Nat>()
+  for at, part in @factors.parts {
+    if labels[at] is :composite { composites.push(part) }
+  }
+
+  composites
+}
+
 fn label_in(piece: Candidates, part: Nat) -> Label {
   claim is_settled_as(part.value(), result)
 
