@@ -20,12 +20,16 @@ pub fn draw(tree: Tree) -> Text {
   // Each line is drawn once, in order, and there's nothing else between the heading and the
   // summary.
   claim result
-    == heading(tree) + lines_of(tree).flat_map(line => line.text().bytes) + summary(tree) + "\n"
+    == heading(tree)
+      + lines_of(tree).flat_map(line => line.text().bytes)
+      + summary(tree)
+      + "\n"
+      + caveat(tree)
 
   lines = lines_of(tree)
   var out = heading(tree)
   for line in lines { out.add(line.text()) }
-  out + summary(tree) + "\n"
+  out + summary(tree) + "\n" + caveat(tree)
 }
 
 fn heading(tree: Tree) -> Text {
@@ -151,4 +155,11 @@ fn summary(tree: Tree) -> Text {
 
   if labels.has(:probably_prime) { return "Fully factored, if the probable primes are prime." }
   "Fully factored."
+}
+
+// The line that follows the summary, if a hunt has left a composite.
+fn caveat(tree: Tree) -> Text {
+  digits = tree.hunted else return ""
+  if not tree.branches.any(branch => branch.labels.has(:composite)) { return "" }
+  "Hunted for factors of up to {digits} digits, and may have missed some.\n"
 }

@@ -2,10 +2,13 @@
 //
 // Reads the command line, and prints the number's factor tree.
 import cli
+import cores
 import io
 import system
 import ./arguments { KnownFactor, Limit }
 import ./drawing
+import ./effort { Digits }
+import ./hunt { Hunt }
 import ./number { Base, Exponent, Form, Number }
 import ./tree
 
@@ -17,10 +20,15 @@ data Options {
   plus: Bool,  // factor BASE^EXPONENT + 1 instead
   repunit: Bool,  // factor (BASE^EXPONENT - 1)/(BASE - 1), which is EXPONENT ones in a row
   limit: Limit = Limit { value: 100_000_000_000 },  // the largest divisor to try, such as 2e12
+  hunt: Digits?,  // also look in each composite for factors of up to D digits
 } where not (plus and repunit), "choose either --plus or --repunit"
 
 Options is cli.Cli {
-  base as "BASE", exponent as "EXPONENT", known as "FACTOR", limit as "--limit N"
+  base as "BASE",
+  exponent as "EXPONENT",
+  known as "FACTOR",
+  limit as "--limit N",
+  hunt as "--hunt D"
 }
 
 fn Options.number(self) -> Number {
@@ -29,8 +37,8 @@ fn Options.number(self) -> Number {
 }
 
 fn main() -> u8 {
-  // The tree is worked out for the number, the factors and the limit on the command line.
-  claim before tree.factor(number, known, limit) {
+  // The tree is worked out for the number, the factors, the limit and the hunt that were asked for.
+  claim before tree.factor(number, known, limit, hunt) {
     any cli.read<Options>(_, _, _, _, _) returned given {
       number.base == given.base
         and number.exponent == given.exponent
@@ -38,6 +46,7 @@ fn main() -> u8 {
         and (number.form is :repunit) == given.repunit
         and known == given.known.map(factor => factor.value)
         and limit == given.limit.value
+        and hunt?.digits == given.hunt
     }
   }
 
@@ -56,6 +65,7 @@ fn main() -> u8 {
     number,
     options.known.map(factor => factor.value),
     options.limit.value,
+    options.hunt.map(digits => Hunt { digits, cores: cores.count() }),
   ) catch refusal {
     message = "{refusal.factor} {refusal.reason.message} {number.formula()}"
     return io.report(1, "cyclo: {system.unquoted_line(message)}")

@@ -116,3 +116,172 @@ test "a wrong command line is refused" with scenarios {
     expect is_usage_error("10 5 --plus --repunit", "choose either --plus or --repunit")
   })
 }
+
+// Checks that the hunt prints this tree, and returns the lines on standard error.
+fn hunt_printing(arguments: Str, tree: [Text]) -> List<Text> {
+  outcome = run_command(arguments)
+  expect outcome.exit_code == 0 and outcome.stdout == tree.join("\n") + "\n"
+  outcome.stderr.lines().map(line => copy line)
+}
+
+test "a hunt splits a leaf that's beyond the limit" with scenarios {
+  set_time_limit(120s)
+  with_tool(() => {
+    finds = hunt_printing("2 101 --hunt 16", [
+      "2^101 - 1  (31 digits)",
+      "└─ Φ101(2)",
+      "   ├─ proved prime    7432339208719  (13 digits)",
+      "   └─ proved prime    341117531003194129  (18 digits)",
+      "Fully factored.",
+    ])
+    expect finds == ["cyclo: found 7432339208719 in Φ101(2)"]
+  })
+}
+
+test "a hunt works on a repunit" with scenarios {
+  set_time_limit(120s)
+  with_tool(() => {
+    finds = hunt_printing("10 125 --repunit --hunt 22", [
+      "(10^125 - 1)/9  (125 digits)",
+      "├─ Φ5(10)",
+      "│  ├─ proved prime    41",
+      "│  └─ proved prime    271",
+      "├─ Φ25(10)",
+      "│  ├─ proved prime    21401",
+      "│  ├─ proved prime    25601",
+      "│  └─ proved prime    182521213001",
+      "└─ Φ125(10)",
+      "   ├─ proved prime    751",
+      "   ├─ proved prime    1797655751",
+      "   ├─ proved prime    176144543406001  (15 digits)",
+      "   └─ probably prime  42051775804956304559810859008305819975199677041099230574273451"
+        + "704628125001  (74 digits)",
+      "Fully factored, if the probable primes are prime.",
+    ])
+    expect finds == ["cyclo: found 176144543406001 in Φ125(10)"]
+  })
+}
+
+test "a hunt stops once only primes are left, however many digits it may go to" with scenarios {
+  set_time_limit(120s)
+  with_tool(() => {
+    finds = hunt_printing("2 256 --plus --hunt 40", [
+      "2^256 + 1  (78 digits)",
+      "└─ Φ512(2)",
+      "   ├─ proved prime    1238926361552897  (16 digits)",
+      "   └─ probably prime  93461639715357977769163558199606896584051237541638188580280321"
+        + "  (62 digits)",
+      "Fully factored, if the probable primes are prime.",
+    ])
+    expect finds == ["cyclo: found 1238926361552897 in Φ512(2)"]
+  })
+}
+
+test "a hunt needs no search, and divides a prime out as often as it goes" with scenarios {
+  set_time_limit(120s)
+  with_tool(() => {
+    finds = hunt_printing("2 364 --limit 1 --hunt 25", [
+      "2^364 - 1  (110 digits)",
+      "├─ Φ2(2)",
+      "│  └─ proved prime    3",
+      "├─ Φ4(2)",
+      "│  └─ proved prime    5",
+      "├─ Φ7(2)",
+      "│  └─ proved prime    127",
+      "├─ Φ13(2)",
+      "│  └─ proved prime    8191",
+      "├─ Φ14(2)",
+      "│  └─ proved prime    43",
+      "├─ Φ26(2)",
+      "│  └─ proved prime    2731",
+      "├─ Φ28(2)",
+      "│  ├─ proved prime    29",
+      "│  └─ proved prime    113",
+      "├─ Φ52(2)",
+      "│  ├─ proved prime    53",
+      "│  ├─ proved prime    157",
+      "│  └─ proved prime    1613",
+      "├─ Φ91(2)",
+      "│  ├─ proved prime    911",
+      "│  ├─ proved prime    112901153",
+      "│  └─ proved prime    23140471537",
+      "├─ Φ182(2)",
+      "│  ├─ proved prime    224771",
+      "│  ├─ proved prime    1210483",
+      "│  └─ proved prime    25829691707",
+      "└─ Φ364(2)",
+      "   ├─ proved prime    1093^2",
+      "   ├─ proved prime    4733",
+      "   ├─ proved prime    8861085190774909  (16 digits)",
+      "   └─ proved prime    556338525912325157  (18 digits)",
+      "Fully factored.",
+    ])
+    expect finds.size == 10 and finds.count(line => line == "cyclo: found 1093 in Φ364(2)") == 1
+  })
+}
+
+test "a hunt splits a tiny power of a prime" with scenarios {
+  set_time_limit(120s)
+  with_tool(() => {
+    finds = hunt_printing("3 5 --limit 1 --hunt 10", [
+      "3^5 - 1  (3 digits)",
+      "├─ Φ1(3)",
+      "│  └─ proved prime    2",
+      "└─ Φ5(3)",
+      "   └─ proved prime    11^2",
+      "Fully factored.",
+    ])
+    expect finds == ["cyclo: found 11 in Φ5(3)"]
+  })
+}
+
+test "a composite that's supplied is hunted too" with scenarios {
+  set_time_limit(120s)
+  with_tool(() => {
+    finds = hunt_printing("2 113 78939089 --limit 1 --hunt 14", [
+      "2^113 - 1  (35 digits)",
+      "└─ Φ113(2)",
+      "   ├─ proved prime    3391",
+      "   ├─ proved prime    23279",
+      "   ├─ proved prime    65993",
+      "   ├─ proved prime    1868569",
+      "   └─ proved prime    1066818132868207  (16 digits)",
+      "Fully factored.",
+    ])
+    expect finds.size == 3 and finds.has("cyclo: found 3391 in Φ113(2)")
+  })
+}
+
+test "if a hunt leaves a composite, one more line says so" with scenarios {
+  set_time_limit(120s)
+  with_tool(() => {
+    finds = hunt_printing("2 727 --limit 1e6 --hunt 12", [
+      "2^727 - 1  (219 digits)",
+      "└─ Φ727(2)",
+      "   └─ composite       70600348967705437423727721055115696583783847796289438117085048"
+        + "271567345759029962497646848024880749924272446637457099914453082421646959773690663827"
+        + "2121736526607699022870679030143158018123175881930939339869708632591433727  (219 digi"
+        + "ts)",
+      "1 composite is left, with no factor up to 1,000,000.",
+      "Hunted for factors of up to 12 digits, and may have missed some.",
+    ])
+    expect finds == []
+  })
+}
+
+test "a wrong factor is refused before any hunting" with scenarios {
+  with_tool(() => {
+    expect run_command("2 29 7 --limit 1 --hunt 10")
+      == CommandResult { exit_code: 1, stderr: "cyclo: 7 doesn't divide 2^29 - 1\n" }
+  })
+}
+
+test "a hunt's digits are from 10 to 40, and the help lists it" with scenarios {
+  with_tool(() => {
+    for digits in ["41", "9", "0", "-12", "12.5", "2e1", "twelve", ""] {
+      expect is_usage_error("2 101 --hunt {digits}", "--hunt")
+    }
+
+    expect run_command("--help").stdout.contains("--hunt D")
+  })
+}

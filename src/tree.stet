@@ -9,6 +9,8 @@ import ./factors {
   Factors, is_apart, is_product_of_some, keeps_products, keeps_products_of_both,
   parts_divide_product, product, products_join,
 }
+import ./effort { Digits }
+import ./hunt { Hunt }
 import ./known
 import ./number { Number }
 import ./primality { Label }
@@ -18,7 +20,7 @@ import ./rounds
 import ./search { kernels_miss_nothing }
 import ./shares { share_out }
 
-pub data Tree { number: Number, limit: u64, branches: List<Branch> }
+pub data Tree { number: Number, limit: u64, hunted: Digits?, branches: List<Branch> }
 
 // A piece, its factors, and a label for each of those.
 pub type Branch {
@@ -31,8 +33,8 @@ pub type Branch {
   // Each leaf has its own label.
   claim are_labels_of(@labels, Candidates(@piece), @factors.parts)
 
-// Uses the known factors, and finds every prime factor up to `limit`.
-pub fn factor(number: Number, known_factors: [Nat], limit: u64) -> Tree {
+// Uses the known factors, and finds every prime factor up to `limit`. A hunt then looks for more.
+pub fn factor(number: Number, known_factors: [Nat], limit: u64, hunt: Hunt? = none) -> Tree {
   // The leaves multiply back to exactly the number.
   claim if succeeds {
     result.number == number
@@ -61,12 +63,13 @@ pub fn factor(number: Number, known_factors: [Nat], limit: u64) -> Tree {
 
   pieces = cyclotomic.pieces(number)
   started = start(pieces, known_factors)
-  found = rounds.search_and_label(started, limit)
+  searched = rounds.search_and_label(started, limit)
+  found = if hunt is some(wanted) { wanted.run(pieces, searched) } else { searched }
   branches = List.filled_by(pieces.size, at => Branch(pieces[at], found[at]))
 
   proof leaves_multiply_to_pieces(branches, pieces)
   proof known_factors_stay(known_factors, started, branches)
-  Tree { number, limit, branches }
+  Tree { number, limit, hunted: hunt?.digits, branches }
 }
 
 // Works out the pieces, and shares the known factors out among them.
