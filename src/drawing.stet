@@ -159,6 +159,14 @@ fn summary(tree: Tree) -> Text {
 
 // The line that follows the summary, if a hunt has left a composite.
 fn caveat(tree: Tree) -> Text {
+  claim if tree.hunted is some(digits)
+      and any branch in tree.branches { branch.labels.has(:composite) } {
+    result
+      == "Hunted for factors of up to " + decimal(digits) + " digits, and may have missed some.\n"
+  } else {
+    result == ""
+  }
+
   digits = tree.hunted else return ""
   if not tree.branches.any(branch => branch.labels.has(:composite)) { return "" }
   "Hunted for factors of up to {digits} digits, and may have missed some.\n"

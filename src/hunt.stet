@@ -6,11 +6,13 @@
 import big { Nat }
 import io
 import parallel
-import ./cyclotomic { Piece }
+import ./cyclotomic { Piece, phi }
 import ./effort { Attempt, Digits, attempt_count }
+import ./factors { is_above_one }
 import ./number { exact_quotient }
 import ./plan { Bound, Plan }
-import ./progress { Progress }
+import ./primes { divides }
+import ./progress { Progress, are_longer_than }
 
 pub data Hunt { digits: Digits, cores: Int where it >= 1 }
 
@@ -20,11 +22,34 @@ data Quarry { piece: Size, leaf: Nat, next: Size, end: Size }
 
 data Job { quarry: read Quarry, attempt: Attempt }
 
+// Whether each piece is the same as before, with nothing lost.
+pub spec fn keep_all(found: [Progress], searched: [Progress]) -> Bool {
+  found.size == searched.size and every at, piece in found {
+    piece.follows(searched[at]) and if searched[at].is_finished() { piece.is_finished() }
+  }
+}
+
+// Whether each piece is labeled, and has no composite of this many digits or fewer.
+pub spec fn have_only_longer(digits: Int, pieces: [Progress]) -> Bool {
+  every piece in pieces {
+    piece.labels is some(known) and are_longer_than(digits, known, piece.factors.parts)
+  }
+}
+
 // Takes each piece as the search left it, and reports each split on standard error.
 pub fn Hunt.run(self, pieces: [Piece], searched: [Progress]) -> List<Progress> {
+  proved require pieces.size == searched.size
+  proved require every at, piece in pieces {
+    searched[at].factors.whole.value() == phi(piece.base, piece.order)
+  }
+
+  claim keep_all(result, searched) and have_only_longer(2 * @digits, result)
+
   var found = copy searched
   var next_attempts = Map<Nat, Size>(), plans = Map<Bound, Plan>()
   loop {
+    invariant keep_all(found, searched)
+
     quarries = @quarries(found, next_attempts)
     if quarries.is_empty() { return found }
 
@@ -32,6 +57,8 @@ pub fn Hunt.run(self, pieces: [Piece], searched: [Progress]) -> List<Progress> {
     keep_plans_for(jobs, edit plans)
     divisors = parallel.map(jobs, job => job.attempt.find_divisor(job.quarry.leaf, plans))
     for at, job in jobs {
+      invariant keep_all(found, searched)
+
       settle(
         job,
         divisors[at],
@@ -46,11 +73,21 @@ pub fn Hunt.run(self, pieces: [Piece], searched: [Progress]) -> List<Progress> {
 }
 
 fn Hunt.quarries(self, pieces: [Progress], next_attempts: Map<Nat, Size>) -> List<Quarry> {
+  claim if result.is_empty() { have_only_longer(2 * @digits, pieces) }
+
   count = attempt_count(@digits)
   short_bound = Nat.from_u64(10).pow(2 * @digits)
   var quarries = List<Quarry>()
   for piece, progress in pieces {
-    for leaf in progress.composites() {
+    invariant if quarries.is_empty() { have_only_longer(2 * @digits, pieces[..piece]) }
+
+    composites = progress.composites()
+    for at, leaf in composites {
+      invariant if quarries.is_empty() {
+        have_only_longer(2 * @digits, pieces[..piece])
+          and every earlier in composites[..at] { earlier.value() >= short_bound.value() }
+      }
+
       // A short composite is sure to have a short enough factor, so its attempts never run out.
       is_short = leaf.compare(short_bound) < 0
       next = next_attempts.get(leaf) else 0
@@ -101,6 +138,10 @@ fn settle(
   edit progress: Progress,
   edit next_attempts: Map<Nat, Size>,
 ) {
+  proved require progress.factors.whole.value() == phi(piece.base, piece.order)
+  claim progress.follows(old progress)
+  claim if (old progress).is_finished() { progress.is_finished() }
+
   leaf = job.quarry.leaf
   before = copy progress.factors.parts
   if not before.has(leaf) { return }
@@ -111,6 +152,9 @@ fn settle(
 
   other = exact_quotient(leaf, part)
   smaller = if part.compare(other) <= 0 { part } else { other }
+  proof factors.part_divides_product(leaf, before)
+  proof primes.cofactor_divides(part.value(), leaf.value())
+  proof primes.divides_in_turn(smaller.value(), leaf.value(), progress.factors.whole.value())
   announce(smaller, piece)
   progress.split(smaller)
   for each in progress.factors.parts {
@@ -120,5 +164,8 @@ fn settle(
 
 // A log line would cut a long number short.
 fn announce(factor: Nat, piece: Piece) {
+  require is_above_one(factor)
+  proved require divides(factor.value(), phi(piece.base, piece.order))
+
   io.print_error("cyclo: found {factor.decimal()} in {piece.name()}")
 }

@@ -89,6 +89,10 @@ pub fn Progress.divide_out(edit self, hits: [u64]) {
 
 // Divides out a factor that the search didn't look for, and then whatever else that shows.
 pub fn Progress.split(edit self, divisor: Nat) {
+  claim @follows(old self)
+  claim if (old self).is_finished() { @is_finished() }
+
+  if @is_finished() { return }
   var factors = copy @factors
   factors.divide_out(divisor)
   factors.split_overlaps()
@@ -96,6 +100,10 @@ pub fn Progress.split(edit self, divisor: Nat) {
 }
 
 pub fn Progress.composites(self) -> List<Nat> {
+  claim @labels is some(known) and every at, part in @factors.parts {
+    if known[at] is :composite { result.has(part) }
+  }
+
   labels = @labels else panic("the piece has been labeled")
   var composites = List<Nat>()
   for at, part in @factors.parts {
@@ -136,6 +144,13 @@ pub proof fn Progress.composites_have_no_small_factor(self, limit: u64) {
 pub spec fn have_no_factor_up_to(limit: Int, labels: [Label], parts: [Nat]) -> Bool {
   labels.size == parts.size and every at, part in parts {
     if labels[at] is :composite { has_no_factor_up_to(limit, part.value()) }
+  }
+}
+
+// Whether each composite leaf has more than this many digits.
+pub spec fn are_longer_than(digits: Int, labels: [Label], parts: [Nat]) -> Bool {
+  labels.size == parts.size and every at, part in parts {
+    if labels[at] is :composite { part.value() >= big.power(10, digits) }
   }
 }
 

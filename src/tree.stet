@@ -15,7 +15,9 @@ import ./known
 import ./number { Number }
 import ./primality { Label }
 import ./primes { divides, is_prime }
-import ./progress { Progress, are_labels_of, have_no_factor_up_to, hides_only_hits }
+import ./progress {
+  Progress, are_labels_of, are_longer_than, have_no_factor_up_to, hides_only_hits,
+}
 import ./rounds
 import ./search { kernels_miss_nothing }
 import ./shares { share_out }
@@ -48,6 +50,17 @@ pub fn factor(number: Number, known_factors: [Nat], limit: u64, hunt: Hunt? = no
       have_no_factor_up_to(limit, branch.labels, branch.factors.parts)
     }
   }
+
+  // A hunt for factors of D digits leaves no composite of 2 D digits or fewer.
+  claim if succeeds { result.hunted == hunt?.digits }
+  claim if succeeds and hunt is some(wanted) {
+    every branch in result.branches {
+      are_longer_than(2 * wanted.digits, branch.labels, branch.factors.parts)
+    }
+  }
+
+  // A wrong factor is refused before any hunting.
+  claim before Hunt.run(_, _, _) { known.check returned _ }
 
   // There's a tree if the known factors are all right, and otherwise there's none.
   claim succeeds == every given in known_factors { known.is_factor(given.value(), number.exact()) }
@@ -102,6 +115,7 @@ fn start(pieces: [Piece], known_factors: [Nat]) -> List<Progress> {
 fn Branch.new(piece: Piece, found: Progress) -> Branch {
   proved require is_for(found, piece)
   claim result.piece == piece and result.factors == found.factors
+  claim found.labels == some(result.labels)
   claim every limit: u64 {
     if found.is_searched_to(limit) {
       have_no_factor_up_to(limit, result.labels, result.factors.parts)

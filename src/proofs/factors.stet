@@ -124,6 +124,17 @@ pub proof fn products_join(a: Int, first: [Nat], b: Int, second: [Nat]) {
   }
 }
 
+pub proof fn part_divides_product(part: Nat, parts: [Nat]) {
+  require parts.has(part), part.value() > 0
+  claim divides(part.value(), product(parts))
+
+  others = parts[..parts.size - 1]
+  if others.has(part) {
+    part_divides_product(part, others)
+    primes.divides_multiple(part.value(), product(others), parts[parts.size - 1].value())
+  }
+}
+
 pub proof fn parts_divide_product(parts: [Nat]) {
   claim every prime: u64 { is_apart(prime, parts) or divides(prime, product(parts)) } by {
     if parts.last() is some(last) {
