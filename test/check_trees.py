@@ -6,53 +6,13 @@ Only the built program runs the vector code and uses several cores.
 import hashlib
 import math
 import os
-import random
-import re
 import subprocess
-import sys
 
-sys.set_int_max_str_digits(0)
-LEAF = re.compile(r"─ (proved prime|probably prime|composite) +(\d+)(?:\^(\d+))?")
-FORMS = {
-    None: lambda b, n: b**n - 1,
-    "--plus": lambda b, n: b**n + 1,
-    "--repunit": lambda b, n: (b**n - 1) // (b - 1),
-}
-rng = random.Random(1)
-
-
-def is_prime(n):
-    if n < 4:
-        return n > 1
-    twos = ((n - 1) & (1 - n)).bit_length() - 1
-    for _ in range(20 if n.bit_length() < 500 else 2):
-        x = pow(rng.randrange(2, n - 1), (n - 1) >> twos, n)
-        if x != 1 and all(pow(x, 1 << i, n) != n - 1 for i in range(twos)):
-            return False
-    return True
+from trees import FORMS, composites, is_prime, leaves, rng
 
 
 def primorial(limit):
     return math.prod(p for p in range(2, limit + 1) if is_prime(p))
-
-
-def leaves(base, exponent, form, limit, known=()):
-    """Returns each leaf's label by its value, after checking the labels and the product."""
-    arguments = [base, exponent, *known, "--limit", limit] + ([form] if form else [])
-    command = [os.environ["PROGRAM"], *map(str, arguments)]
-    tree = subprocess.run(command, check=True, capture_output=True, encoding="utf-8").stdout
-    labels, product = {}, 1
-    for label, digits, power in LEAF.findall(tree):
-        leaf = int(digits)
-        assert leaf > 1 and is_prime(leaf) == (label != "composite"), (arguments, leaf)
-        labels[leaf] = label
-        product *= leaf ** int(power or 1)
-    assert product == FORMS[form](base, exponent), arguments
-    return labels
-
-
-def composites(labels):
-    return [leaf for leaf, label in labels.items() if label == "composite"]
 
 
 # No small prime is left in a composite, for bases of every size.
