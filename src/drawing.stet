@@ -18,7 +18,7 @@ data Leaf { value: Nat, repeats: Size, label: Label }
 
 pub fn draw(tree: Tree) -> Text {
   // Each line is drawn once, in order, and there's nothing else between the heading and the
-  // summary.
+  // summary, or after the summary but a hunt's caveat.
   claim result
     == heading(tree)
       + lines_of(tree).flat_map(line => line.text().bytes)

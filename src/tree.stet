@@ -5,11 +5,11 @@ import big { Nat }
 import parallel
 import ./candidates { Candidates }
 import ./cyclotomic { Piece, phi }
+import ./effort { Digits }
 import ./factors {
   Factors, is_apart, is_product_of_some, keeps_products, keeps_products_of_both,
   parts_divide_product, product, products_join,
 }
-import ./effort { Digits }
 import ./hunt { Hunt }
 import ./known
 import ./number { Number }
