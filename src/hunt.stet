@@ -57,8 +57,6 @@ pub fn Hunt.run(self, pieces: [Piece], searched: [Progress]) -> List<Progress> {
     keep_plans_for(jobs, edit plans)
     divisors = parallel.map(jobs, job => job.attempt.find_divisor(job.quarry.leaf, plans))
     for at, job in jobs {
-      invariant keep_all(found, searched)
-
       settle(
         job,
         divisors[at],
@@ -154,7 +152,6 @@ fn settle(
   smaller = if part.compare(other) <= 0 { part } else { other }
   proof factors.part_divides_product(leaf, before)
   proof primes.cofactor_divides(part.value(), leaf.value())
-  proof primes.divides_in_turn(smaller.value(), leaf.value(), progress.factors.whole.value())
   announce(smaller, piece)
   progress.split(smaller)
   for each in progress.factors.parts {

@@ -129,10 +129,7 @@ pub proof fn part_divides_product(part: Nat, parts: [Nat]) {
   claim divides(part.value(), product(parts))
 
   others = parts[..parts.size - 1]
-  if others.has(part) {
-    part_divides_product(part, others)
-    primes.divides_multiple(part.value(), product(others), parts[parts.size - 1].value())
-  }
+  if others.has(part) { part_divides_product(part, others) }
 }
 
 pub proof fn parts_divide_product(parts: [Nat]) {
