@@ -17,7 +17,7 @@ pub type Digits = Int where fewest_digits <= it <= 40
 data Level { bound: Bound, curves: Size }
 
 // Together with those before it, each level finds about 19 in 20 of the largest primes of its
-// length.
+// length. README.md has this table too, and slow/ has the programs that estimate and measure it.
 table level(digits: Digits) -> Level {
   10 => Level { bound: 200, curves: 32 }
   11 => Level { bound: 250, curves: 32 }
