@@ -18,7 +18,7 @@ None. The owner has settled the earlier ones, and the answers are under "Other r
 ## Other rules
 - A piece that equals 1, which only Φ1(2) does, is left out of the tree.
 - A prime that divides several pieces is shown under each of them.
-- The last line counts a repeated composite each time, so the one line `15^2` is two composites.
+- The summary counts a repeated composite each time, so the one line `15^2` is two composites.
 - A known factor may be given twice, or be the whole number. Each is checked by itself, so giving a
   prime twice doesn't say that its square divides the number. 0 and 1 are refused.
 - Aurifeuillean factors aren't split off by algebra.

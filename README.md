@@ -49,6 +49,79 @@ the output couldn't be written. A closed pipe, as with `| head`, ends it quietly
 | probably prime | It's larger and passed the Baillie-PSW test, which no composite is known to pass. |
 | composite | It failed a test that every prime passes. |
 
+## Hunting beyond the limit
+`--hunt D` also looks in every composite leaf for factors of up to D digits, where D is from 10 to 40.
+A composite of 2D digits or fewer is hunted until it's split, however long that takes. Each split is
+written to standard error at once, so if you interrupt a hunt, give those numbers as known factors next
+time. The same command prints the same tree on any number of cores, so repeating one finds nothing new.
+
+    $ out/cyclo 2 101 --hunt 16
+    cyclo: found 7432339208719 in Φ101(2)
+    2^101 - 1  (31 digits)
+    └─ Φ101(2)
+       ├─ proved prime    7432339208719  (13 digits)
+       └─ proved prime    341117531003194129  (18 digits)
+    Fully factored.
+
+If a composite is left, the last line is "Hunted for factors of up to 16 digits, and may have missed
+some."
+
+### The effort
+A composite that's left has been divided by the primes below 65,536, checked for being a power, and
+given the elliptic curves of **every row up to D**. They're Suyama's, with σ = 6, 7, 8 and so on, counted
+across the rows. B2 is always 100 times B1.
+
+| D | Curves | B1 | Curves so far | Primes of D digits found, estimated | Measured |
+|-:|-:|-:|-:|-:|-:|
+| 10 | 32 | 200 | 32 | 96% | 969 of 1,000 |
+| 11 | 32 | 250 | 64 | 96% | 968 of 1,000 |
+| 12 | 32 | 500 | 96 | 96% | 961 of 1,000 |
+| 13 | 32 | 1,200 | 128 | 97% | 966 of 1,000 |
+| 14 | 32 | 2,000 | 160 | 97% | 969 of 1,000 |
+| 15 | 64 | 2,000 | 224 | 98% | 977 of 1,000 |
+| 16 | 96 | 2,500 | 320 | 98% | 986 of 1,000 |
+| 17 | 96 | 3,500 | 416 | 97% | 968 of 1,000 |
+| 18 | 96 | 6,000 | 512 | 96% | 958 of 1,000 |
+| 19 | 96 | 10,000 | 608 | 95% | 953 of 1,000 |
+| 20 | 128 | 15,000 | 736 | 95% | 954 of 1,000 |
+| 21 | 160 | 20,000 | 896 | 96% | 193 of 200 |
+| 22 | 160 | 30,000 | 1,056 | 95% | 190 of 200 |
+| 23 | 224 | 40,000 | 1,280 | 95% | 195 of 200 |
+| 24 | 288 | 50,000 | 1,568 | 95% | 190 of 200 |
+| 25 | 384 | 60,000 | 1,952 | 95% | 195 of 200 |
+| 26 | 480 | 80,000 | 2,432 | 95% | not measured |
+| 27 | 512 | 120,000 | 2,944 | 95% | not measured |
+| 28 | 640 | 150,000 | 3,584 | 94% | not measured |
+| 29 | 800 | 200,000 | 4,384 | 94% | not measured |
+| 30 | 800 | 300,000 | 5,184 | 94% | 58 of 60 |
+| 31 | 960 | 400,000 | 6,144 | 94% | not measured |
+| 32 | 1,280 | 500,000 | 7,424 | 94% | not measured |
+| 33 | 1,600 | 600,000 | 9,024 | 94% | not measured |
+| 34 | 1,920 | 800,000 | 10,944 | 94% | not measured |
+| 35 | 2,400 | 1,000,000 | 13,344 | 95% | not measured |
+| 36 | 2,400 | 1,500,000 | 15,744 | 95% | not measured |
+| 37 | 2,880 | 2,000,000 | 18,624 | 95% | not measured |
+| 38 | 3,360 | 2,500,000 | 21,984 | 95% | not measured |
+| 39 | 4,160 | 3,000,000 | 26,144 | 95% | not measured |
+| 40 | 4,800 | 4,000,000 | 30,944 | 95% | not measured |
+
+Both rates are for the hardest primes of each length, those just below 10^D. slow/measure_rates.stet
+measures them, by planting random primes that start with 99. slow/estimate_rates.py estimates them by
+Dickman's function, with one constant that was fitted to the measurements.
+
+For each D from 10 to 20, it was measured to miss none of 3,000 such primes of D - 5 digits. For a
+larger D that's only estimated, at less than one in a billion.
+
+| Arguments | Time on four cores | Memory |
+|-|-|-|
+| `10 1000 --repunit --hunt 20` | 3 s | 17 MB |
+| `10 1000 --repunit --hunt 25` | 28 s | 22 MB |
+| `10 3001 --repunit --hunt 15` | 36 s | 120 MB |
+| `10 25013 --repunit --hunt 10` | 77 s | 240 MB |
+
+From 20 on, five more digits in D take about ten times as long. A leaf that's twice as long takes four
+times as long, since the hunt doesn't use the transforms.
+
 ## How it works
 1. b^n - 1 is the product of the pieces Φd(b), for the divisors d of n, and each is worked out by exact
    long division. A base such as 8 or 100 is first replaced by its root. (src/cyclotomic.stet)
@@ -63,12 +136,15 @@ the output couldn't be written. A closed pipe, as with `| head`, ends it quietly
 5. A long leaf is labeled by powers modulo the b^e - 1 or b^e + 1 that it divides, with Fourier
    transforms in place of long multiplication and division. (src/primality.stet, src/ring.stet,
    src/fourier.stet)
+6. A hunt takes all the composite leaves through one row of its table before the next, shortest first.
+   Each core runs eight curves at a time, in the lanes of its vectors. (src/hunt.stet, src/effort.stet,
+   src/blind_spots.stet, src/curves.stet, src/plan.stet, src/montgomery.stet)
 
 Four cores with AVX-512 get through 15 to 30 billion candidates a second, or one to two billion once the
 base or the candidates pass 10^15. On long pieces the labels take most of the time: twice the digits
 take about four and a half times as long. Some bases in the hundreds, and most larger ones, are too
-large for the transforms, and their long leaves take tens of times longer. Nothing is printed until the
-tree is complete.
+large for the transforms, and their long leaves take tens of times longer. Nothing goes to standard
+output until the tree is complete.
 
 | Arguments | Time on four cores |
 |-|-|
@@ -81,10 +157,10 @@ tree is complete.
 Each of those takes about 3 MB of memory or less.
 
 ## What's proved, checked and tested
-The proofs cover every run that reaches an answer. They don't say that a run ends, and they rely on
-the claims of Stet's own big integers. The main claims are at the top of `factor` in src/tree.stet,
-`label` in src/primality.stet and `main`. The number theory behind them is in src/primes.stet,
-src/orders.stet and src/proofs/.
+The proofs cover every run that reaches an answer, with or without a hunt. They don't say that a run
+ends, and they rely on the claims of Stet's own big integers. The main claims are at the top of
+`factor` in src/tree.stet, `label` in src/primality.stet and `main`. The number theory behind them is in
+src/primes.stet, src/orders.stet and src/proofs/.
 
 ### Proved
 - **The product.** Each piece is the Φd(b) that it's called, by the textbook definition. Its leaves
@@ -97,6 +173,9 @@ src/orders.stet and src/proofs/.
   squares and the float kernel lose no prime*. Those three are only tested. `kernels_miss_nothing` in
   src/search.stet says exactly what's taken for granted of them. The proof covers all the rest: the
   rounds, the families' shared tests, the progressions, the blocks, the batches and the word kernel.
+- **The hunt.** With `--hunt D`, every leaf that's called composite has more than 2D digits. No hunt
+  starts until the known factors are accepted. Each number that it reports divides the piece that it's
+  reported in. None of that depends on the curves being right.
 - **Labels below 3.3 × 10^24.** A leaf that's called composite isn't prime. Any other is called proved
   prime, and is one of the first 13 primes or passes the strong test to all of them. That only primes
   do is Sorenson and Webster's published result, and isn't proved here.
@@ -109,14 +188,16 @@ src/orders.stet and src/proofs/.
 - **The printing.** Once the command line is accepted, the tree is worked out from its values. Unless a
   factor is refused or the output can't be written, the run prints the drawing and exits with 0. The
   leaves on its lines, with their exponents, multiply back to the number, and each is written out in
-  full after its own label. The last line is "Fully factored." only if every leaf is called proved
-  prime. If any is called composite, it ends with "left, with no factor up to" and the limit.
+  full after its own label. The summary is "Fully factored." only if every leaf is called proved
+  prime. If any is called composite, it ends with "left, with no factor up to" and the limit. The line
+  that gives D follows it exactly when a hunt has left a composite.
 
 ### Checked as it runs
 - A leaf is only labeled modulo a power plus or minus one that it divides. Otherwise it's labeled by
   long division.
 - The digits of each long product are measured against the rounding bound before a transform gets
   them, and they're multiplied the long way if they're too large.
+- What a hunt finds is only reported and used if it's above 1 and divides its leaf exactly.
 
 ### Only tested
 - **The sieve, the squares and the float kernel,** with the chains that it follows. They're compared
@@ -130,8 +211,15 @@ src/orders.stet and src/proofs/.
   and that the Lucas-Lehmer test settles 2^p - 1. Choosing the modulus and the Lucas parameter has no
   proof either. The labels are compared with published primes and pseudoprimes, and with a separate
   test in Python.
+- **What the hunt finds, and that it ends.** Its arithmetic is compared with long multiplication, up to
+  the largest digits that it takes, and its curves with counting their points. The rates are measured
+  or estimated, as above.
+- **The hunt's order and its reports:** that the tree is the same on any number of cores, that short
+  factors come first, that a find is divided out as often as it goes, and that each split is reported
+  at once, with its smaller part written out in full. A script gives those numbers back as known
+  factors.
 - That a base is replaced by its *smallest* root, and that known factors which overlap are split
   further than each would be alone.
 - Reading the numbers on the command line, the labels' words, and the rest of the drawing: its first
-  line, its outline, the pieces' names, and the other things that its last line can say. A script
+  line, its outline, the pieces' names, and the other things that its summary can say. A script
   multiplies the printed leaves back.
