@@ -1,7 +1,9 @@
 # Notes
 
 ## Open questions about the spec
-None. The owner has settled the earlier ones, and the answers are under "Other rules".
+- Should `--longest L` override rule 6 when L is below 2D? The ticket passes over every composite of
+  more than L digits, but rule 6 says that none of 2D digits or fewer is printed, and the ticket
+  doesn't lift it. So rule 6 is kept: `2 101 --hunt 16 --longest 20` still splits its 31-digit leaf.
 
 ## Rules that must always hold
 1. The leaves multiply back to exactly the number that I asked for.
@@ -11,9 +13,12 @@ None. The owner has settled the earlier ones, and the answers are under "Other r
    called composite isn't.
 4. A factor that I supply is refused if it doesn't divide the number, and no tree is printed.
 5. A correct factor that I supply is never refused or wasted: it's a leaf, or a product of leaves.
-6. With `--hunt D`, no composite leaf of 2D digits or fewer is ever printed. Rules 1 to 5 hold
-   whatever the hunt finds or misses.
+6. With `--hunt D`, no composite leaf of 2D digits or fewer is ever printed, even with
+   `--longest`. Rules 1 to 5 hold whatever the hunt finds or misses.
 7. The same command prints the same tree every time, on any number of cores.
+8. With `--longest L`, a composite of L digits or fewer gets the same hunt as it does without it.
+9. The count of composites that weren't hunted is exactly that of the tree's composites with more than
+   L digits.
 
 ## Other rules
 - A piece that equals 1, which only Φ1(2) does, is left out of the tree.
@@ -27,10 +32,17 @@ None. The owner has settled the earlier ones, and the answers are under "Other r
 - `--hunt D` takes a whole number from 10 to 40. It finds at least nine in ten of the primes of D
   digits, and misses one of D - 5 digits or fewer less than once in a thousand times.
 - The hunt starts once the known factors are accepted and the search is over. It takes in every
-  composite leaf, even one that I supplied or that the hunt split off. It seeks short factors in all of
-  them before long ones in any, uses every core, and stops once only primes are left.
+  composite leaf that `--longest` doesn't leave out, even one that I supplied or that the hunt split
+  off. It seeks short factors in all of them before long ones in any, uses every core, and stops once
+  they're all split into primes.
 - Each split is written to standard error at once, before its parts are labeled. The line has the
   smaller part, which may be composite, and which a later run accepts as a known factor.
 - A find is divided out of its piece as often as it goes, and gets one line however often that is.
 - The lines on standard error may come in another order on another number of cores.
-- If a composite is left after a hunt, one more line at the end gives D. The exit code is still 0.
+- If a composite is left after a hunt, a line after the summary gives D, even if `--longest` left
+  nothing to hunt. The exit code is still 0.
+- `--longest L` needs `--hunt`, and takes a whole number from 1 to 1,000,000, in plain digits as D is.
+  The hunt passes over a composite that has more than L digits, and more than 2D. The length is the
+  leaf's own, after the search and the known factors.
+- If the tree has composites of more than L digits, a last line counts them as the summary does. It
+  gives L as I did, even if that's below 2D, and says "1 digit" if L is 1.
