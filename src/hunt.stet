@@ -9,12 +9,15 @@ import parallel
 import ./cyclotomic { Piece, phi }
 import ./effort { Attempt, Digits, attempt_count }
 import ./factors { is_above_one }
-import ./number { exact_quotient }
+import ./number { exact_quotient, is_longer_than }
 import ./plan { Bound, Plan }
 import ./primes { divides }
 import ./progress { Progress, are_longer_than }
 
-pub data Hunt { digits: Digits, cores: Int where it >= 1 }
+// The most digits that a composite may have, and still be hunted.
+pub type Longest = Int where 1 <= it <= 1_000_000
+
+pub data Hunt { digits: Digits, longest: Longest? = none, cores: Int where it >= 1 }
 
 // A composite leaf, the position of its piece, and the numbers of the attempts that it could be
 // given now.
@@ -87,7 +90,10 @@ fn Hunt.quarries(self, pieces: [Progress], next_attempts: Map<Nat, Size>) -> Lis
       }
 
       // A short composite is sure to have a short enough factor, so its attempts never run out.
+      // None may be left in the tree, so it isn't passed over either, however low `longest` is.
       is_short = leaf.compare(short_bound) < 0
+      if not is_short and @longest is some(most) and is_longer_than(most, leaf) { continue }
+
       next = next_attempts.get(leaf) else 0
       end = if is_short { next + @cores } else { min(next + @cores, count) }
       if next < end { quarries.push_unique(Quarry { piece, leaf, next, end }) }

@@ -24,8 +24,13 @@ fn product_of(numbers: [Nat]) -> Nat {
   total
 }
 
-fn hunted(pieces: [Str], digits: Digits = 10, cores: Int = 4) -> List<Text> {
-  found = Hunt { digits, cores }.run(pieces.map(_ => piece), pieces.map(with_leaves))
+fn hunted(
+  pieces: [Str],
+  digits: Digits = 10,
+  cores: Int = 4,
+  longest: Longest? = none,
+) -> List<Text> {
+  found = Hunt { digits, longest, cores }.run(pieces.map(_ => piece), pieces.map(with_leaves))
   found.map(progress => progress.factors.parts.map(part => part.decimal()).join(" "))
 }
 
@@ -60,6 +65,24 @@ test "a repeated composite is hunted once, and split everywhere" {
 test "a long composite is left once its attempts run out" {
   expect hunted(["1000003*{long}*{longer}"]) == ["1000003 {nat(long).mul(nat(longer))}"]
   expect announced() == ["1000003"]
+}
+
+test "a composite of exactly the longest length is hunted, and a longer one isn't" {
+  // These have 28 and 29 digits.
+  expect hunted(["13*{long}", "17*{long}"], longest: 28)
+    == ["13 {long}", "{product_of([nat("17"), nat(long)])}"]
+  expect announced() == ["13"]
+}
+
+test "a short leaf is hunted beside a long one in the same piece" {
+  expect hunted(["3*{long} 5*{longer}"], longest: 30)
+    == ["3 {long} {product_of([nat("5"), nat(longer)])}"]
+}
+
+test "a composite of up to twice the hunt's digits is split, however low the longest length is" {
+  // These have 20 and 21 digits. The long prime is 2^61 - 1.
+  expect hunted(["43*2305843009213693951", "47*2305843009213693951"], longest: each(1, 19, 20))
+    == ["43 2305843009213693951", "108374621433043615697"]
 }
 
 test "short factors are found in every leaf before long ones are in any" {

@@ -51,6 +51,19 @@ pub fn exact_quotient(dividend: Nat, divisor: Nat) -> Nat {
   division.quotient
 }
 
+// Whether n has more than this many digits. The power of ten may be far longer than n, so it's only
+// worked out if n's bits don't settle it.
+pub fn is_longer_than(digits: Size, n: Nat) -> Bool {
+  n.bit_length() > 3 * digits and n.compare(Nat.from_u64(10).pow(digits)) >= 0
+}
+
 expect Number { base: 10, exponent: 5, form: :minus_one }.value() == Nat.from_u64(99_999)
 expect Number { base: 10, exponent: 5, form: :plus_one }.value() == Nat.from_u64(100_001)
 expect Number { base: 10, exponent: 1000, form: :repunit }.value().decimal() == "1".repeat(1000)
+
+test "a number gets longer at each power of ten" {
+  for digits in 1..=100 {
+    expect not is_longer_than(digits, power_minus_one(10, digits))
+    expect is_longer_than(digits, Nat.from_u64(10).pow(digits))
+  }
+}
