@@ -1,6 +1,7 @@
 // Draws a factor tree as text.
 import big { Nat, power }
 import ./factors { product }
+import ./number { is_longer_than }
 import ./primality { Label }
 import ./tree { Branch, Tree, product_of_leaves }
 
@@ -18,18 +19,19 @@ data Leaf { value: Nat, repeats: Size, label: Label }
 
 pub fn draw(tree: Tree) -> Text {
   // Each line is drawn once, in order, and there's nothing else between the heading and the
-  // summary, or after the summary but a hunt's caveat.
+  // summary, or after the summary but a hunt's caveat and what it left out.
   claim result
     == heading(tree)
       + lines_of(tree).flat_map(line => line.text().bytes)
       + summary(tree)
       + "\n"
       + caveat(tree)
+      + left_out(tree)
 
   lines = lines_of(tree)
   var out = heading(tree)
   for line in lines { out.add(line.text()) }
-  out + summary(tree) + "\n" + caveat(tree)
+  out + summary(tree) + "\n" + caveat(tree) + left_out(tree)
 }
 
 fn heading(tree: Tree) -> Text {
@@ -170,4 +172,24 @@ fn caveat(tree: Tree) -> Text {
   digits = tree.hunted else return ""
   if not tree.branches.any(branch => branch.labels.has(:composite)) { return "" }
   "Hunted for factors of up to {digits} digits, and may have missed some.\n"
+}
+
+// The last line, if any composites were too long for the hunt.
+fn left_out(tree: Tree) -> Text {
+  longest = tree.longest else return ""
+  count = tree.branches.sum(branch => count_longer(longest, branch))
+  if count == 0 { return "" }
+  composites = count.with_noun("composite", "composites")
+  length = longest.with_noun("digit", "digits")
+  "{composites} of more than {length} {if count == 1 { "was" } else { "were" }} not hunted.\n"
+}
+
+// Counts a repeated composite each time, as the summary does.
+fn count_longer(digits: Size, branch: Branch) -> Int {
+  var count = 0
+  for at, part in branch.factors.parts {
+    if branch.labels[at] is :composite and is_longer_than(digits, part) { count += 1 }
+  }
+
+  count
 }

@@ -8,7 +8,7 @@ import system
 import ./arguments { KnownFactor, Limit }
 import ./drawing
 import ./effort { Digits }
-import ./hunt { Hunt }
+import ./hunt { Hunt, Longest }
 import ./number { Base, Exponent, Form, Number }
 import ./tree
 
@@ -21,14 +21,19 @@ data Options {
   repunit: Bool,  // factor (BASE^EXPONENT - 1)/(BASE - 1), which is EXPONENT ones in a row
   limit: Limit = Limit { value: 100_000_000_000 },  // the largest divisor to try, such as 2e12
   hunt: Digits?,  // also look in each composite for factors of up to D digits
-} where not (plus and repunit), "choose either --plus or --repunit"
+  // leave composites of more than L digits out of the hunt, unless they have 2D or fewer
+  longest: Longest?,
+}
+  where not (plus and repunit), "choose either --plus or --repunit",
+    longest is none or hunt is not none, "--longest needs --hunt"
 
 Options is cli.Cli {
   base as "BASE",
   exponent as "EXPONENT",
   known as "FACTOR",
   limit as "--limit N",
-  hunt as "--hunt D"
+  hunt as "--hunt D",
+  longest as "--longest L"
 }
 
 fn Options.number(self) -> Number {
@@ -47,6 +52,7 @@ fn main() -> u8 {
         and known == given.known.map(factor => factor.value)
         and limit == given.limit.value
         and hunt?.digits == given.hunt
+        and hunt?.longest == given.longest
     }
   }
 
@@ -65,7 +71,7 @@ fn main() -> u8 {
     number,
     options.known.map(factor => factor.value),
     options.limit.value,
-    options.hunt.map(digits => Hunt { digits, cores: cores.count() }),
+    options.hunt.map(digits => Hunt { digits, longest: options.longest, cores: cores.count() }),
   ) catch refusal {
     message = "{refusal.factor} {refusal.reason.message} {number.formula()}"
     return io.report(1, "cyclo: {system.unquoted_line(message)}")

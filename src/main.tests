@@ -285,3 +285,235 @@ test "a hunt's digits are from 10 to 40, and the help lists it" with scenarios {
     expect run_command("--help").stdout.contains("--hunt D")
   })
 }
+
+test "a leaf that a known factor brings down to the longest length is hunted" with scenarios {
+  set_time_limit(120s)
+  with_tool(() => {
+    finds = hunt_printing("10 125 1797655751 --repunit --limit 1e6 --hunt 22 --longest 88", [
+      "(10^125 - 1)/9  (125 digits)",
+      "├─ Φ5(10)",
+      "│  ├─ proved prime    41",
+      "│  └─ proved prime    271",
+      "├─ Φ25(10)",
+      "│  ├─ proved prime    21401",
+      "│  ├─ proved prime    25601",
+      "│  └─ proved prime    182521213001",
+      "└─ Φ125(10)",
+      "   ├─ proved prime    751",
+      "   ├─ proved prime    1797655751",
+      "   ├─ proved prime    176144543406001  (15 digits)",
+      "   └─ probably prime  420517758049563045598108590083058199751996770410992305742734"
+        + "51704628125001  (74 digits)",
+      "Fully factored, if the probable primes are prime.",
+    ])
+    expect finds == ["cyclo: found 176144543406001 in Φ125(10)"]
+  })
+}
+
+test "a leaf that's one digit too long isn't hunted, and a last line says so" with scenarios {
+  set_time_limit(120s)
+  with_tool(() => {
+    finds = hunt_printing("10 125 --repunit --hunt 22 --longest 87", [
+      "(10^125 - 1)/9  (125 digits)",
+      "├─ Φ5(10)",
+      "│  ├─ proved prime    41",
+      "│  └─ proved prime    271",
+      "├─ Φ25(10)",
+      "│  ├─ proved prime    21401",
+      "│  ├─ proved prime    25601",
+      "│  └─ proved prime    182521213001",
+      "└─ Φ125(10)",
+      "   ├─ proved prime    751",
+      "   ├─ proved prime    1797655751",
+      "   └─ composite       740719084857554843024476453404323043200298966190306026552035"
+        + "3419929887728778742921531001  (88 digits)",
+      "1 composite is left, with no factor up to 100,000,000,000.",
+      "Hunted for factors of up to 22 digits, and may have missed some.",
+      "1 composite of more than 87 digits was not hunted.",
+    ])
+    expect finds == []
+  })
+}
+
+test "the short leaves are hunted, and the long ones counted" with scenarios {
+  set_time_limit(120s)
+  with_tool(() => {
+    finds = hunt_printing("10 1000 --repunit --hunt 20 --longest 60", [
+      "(10^1000 - 1)/9  (1,000 digits)",
+      "├─ Φ2(10)",
+      "│  └─ proved prime    11",
+      "├─ Φ4(10)",
+      "│  └─ proved prime    101",
+      "├─ Φ5(10)",
+      "│  ├─ proved prime    41",
+      "│  └─ proved prime    271",
+      "├─ Φ8(10)",
+      "│  ├─ proved prime    73",
+      "│  └─ proved prime    137",
+      "├─ Φ10(10)",
+      "│  └─ proved prime    9091",
+      "├─ Φ20(10)",
+      "│  ├─ proved prime    3541",
+      "│  └─ proved prime    27961",
+      "├─ Φ25(10)",
+      "│  ├─ proved prime    21401",
+      "│  ├─ proved prime    25601",
+      "│  └─ proved prime    182521213001",
+      "├─ Φ40(10)",
+      "│  ├─ proved prime    1676321",
+      "│  └─ proved prime    5964848081",
+      "├─ Φ50(10)",
+      "│  ├─ proved prime    251",
+      "│  ├─ proved prime    5051",
+      "│  └─ proved prime    78875943472201  (14 digits)",
+      "├─ Φ100(10)",
+      "│  ├─ proved prime    60101",
+      "│  ├─ proved prime    7019801",
+      "│  ├─ proved prime    14103673319201  (14 digits)",
+      "│  └─ proved prime    1680588011350901  (16 digits)",
+      "├─ Φ125(10)",
+      "│  ├─ proved prime    751",
+      "│  ├─ proved prime    1797655751",
+      "│  └─ composite       740719084857554843024476453404323043200298966190306026552035"
+        + "3419929887728778742921531001  (88 digits)",
+      "├─ Φ200(10)",
+      "│  ├─ proved prime    401",
+      "│  ├─ proved prime    1201",
+      "│  ├─ proved prime    1601",
+      "│  └─ probably prime  129694419029057750551385771184564274499075700947656757821537"
+        + "291527196801  (72 digits)",
+      "├─ Φ250(10)",
+      "│  ├─ proved prime    21001",
+      "│  ├─ proved prime    162251",
+      "│  ├─ proved prime    10893295001",
+      "│  └─ probably prime  269409792871731627664586194662281233853701011108906726055753"
+        + "272681082282441709251  (81 digits)",
+      "├─ Φ500(10)",
+      "│  ├─ proved prime    4001",
+      "│  ├─ proved prime    76001",
+      "│  ├─ proved prime    1610501",
+      "│  └─ composite       204197839688954389537207557313394430758230445955136609095227"
+        + "48151529444126045991543863430264933235708319957902102349998876248693378251823236310814"
+        + "8076680374184994860585174168395519559501  (186 digits)",
+      "└─ Φ1000(10)",
+      "   ├─ proved prime    24001",
+      "   ├─ proved prime    1378001",
+      "   └─ probably prime  302357767722160612091790236393226489479575566811071459573131"
+        + "56174338728257397327064890472196815723030342759325746327537586053967548120572309189100"
+        + "88810370638956029662779896979972610710565166210885557971602511348194464199715697097029"
+        + "33804339120184723085935195808222716374680091380539561930141339499028514227262483785996"
+        + "297454190037739262805872245534164515475784301975473091580495012530598001  (390 digits)",
+      "2 composites are left, with no factor up to 100,000,000,000.",
+      "Hunted for factors of up to 20 digits, and may have missed some.",
+      "2 composites of more than 60 digits were not hunted.",
+    ])
+    expect finds == ["cyclo: found 14103673319201 in Φ100(10)"]
+  })
+}
+
+test "a composite of exactly the longest length isn't counted as left out" with scenarios {
+  set_time_limit(120s)
+  with_tool(() => {
+    finds = hunt_printing("2 727 --limit 1e6 --hunt 12 --longest 219", [
+      "2^727 - 1  (219 digits)",
+      "└─ Φ727(2)",
+      "   └─ composite       706003489677054374237277210551156965837838477962894381170850"
+        + "48271567345759029962497646848024880749924272446637457099914453082421646959773690663827"
+        + "2121736526607699022870679030143158018123175881930939339869708632591433727  (219 digits"
+        + ")",
+      "1 composite is left, with no factor up to 1,000,000.",
+      "Hunted for factors of up to 12 digits, and may have missed some.",
+    ])
+    expect finds == []
+  })
+}
+
+test "only the composites that are too long are counted as left out" with scenarios {
+  set_time_limit(120s)
+  with_tool(() => {
+    finds = hunt_printing("2 2181 --limit 1e6 --hunt 10 --longest 300", [
+      "2^2181 - 1  (657 digits)",
+      "├─ Φ3(2)",
+      "│  └─ proved prime    7",
+      "├─ Φ727(2)",
+      "│  └─ composite       706003489677054374237277210551156965837838477962894381170850"
+        + "48271567345759029962497646848024880749924272446637457099914453082421646959773690663827"
+        + "2121736526607699022870679030143158018123175881930939339869708632591433727  (219 digits"
+        + ")",
+      "└─ Φ2181(2)",
+      "   ├─ proved prime    34897",
+      "   └─ composite       204045754009218402878209536919849796462649499518828224393706"
+        + "55958458598936481156693059264007231412684161699713105061964396947228996567720402772250"
+        + "78036119992851877448198411401117079430024187901155243002061018990245602621564385892778"
+        + "97292608587936044446650663438552723834410526066964357414671158993888135708859612757269"
+        + "58172015597830383122810519275762236317491826868742250334225480508140141152095897700251"
+        + "47982704809878807488906861447  (433 digits)",
+      "2 composites are left, with no factor up to 1,000,000.",
+      "Hunted for factors of up to 10 digits, and may have missed some.",
+      "1 composite of more than 300 digits was not hunted.",
+    ])
+    expect finds == []
+  })
+}
+
+test "a hunt ends at once if every composite is too long" with scenarios {
+  set_time_limit(120s)
+  with_tool(() => {
+    finds = hunt_printing("2 4096 --plus --hunt 40 --longest 1000", [
+      "2^4096 + 1  (1,234 digits)",
+      "└─ Φ8192(2)",
+      "   ├─ proved prime    114689",
+      "   ├─ proved prime    26017793",
+      "   ├─ proved prime    63766529",
+      "   └─ composite       548879792130738166894365324321684102043477507302955813186911"
+        + "49120402347343796097826355824462132524131132945531901795273389135205876180806678095565"
+        + "76554538846926285877596489612395931837237158467838950957090563750828781398793195549047"
+        + "35292414295666863914579164690647231279058593456835694975287813889353432038456238234749"
+        + "18401858432880185551237763436061234033456695492998421175517566103637180626467090203061"
+        + "67988531365740522329652961690284961206602946254402307471899368265591421538761837707136"
+        + "37108751032505987584471395221181286058222861421265760512205077738895021500676162108874"
+        + "89499886395852762985088984290542461564178088291742449387119852184167715334752839426002"
+        + "38764533662266724332198919577301140769922250681925234283222883253755387187272382010981"
+        + "73253091992571309355529097840062747539302710700953659808063251778817651114491944838493"
+        + "63498169304773563473718939057184796591343198841124558869917530377270935646893665721352"
+        + "84097226748614836869465993466893325510991456881940407449256075572447627685441947532000"
+        + "49406501261606143636214416506779280921400764360112263293395824192956571152897531208784"
+        + "09753190697502289203750216158516740727724787376801105749508059000327408407562712741737"
+        + "27141370831428746686953035305074689  (1,213 digits)",
+      "1 composite is left, with no factor up to 100,000,000,000.",
+      "Hunted for factors of up to 40 digits, and may have missed some.",
+      "1 composite of more than 1,000 digits was not hunted.",
+    ])
+    expect finds == []
+  })
+}
+
+test "a composite of up to 2D digits is split, even if it's longer than the longest"
+    with scenarios {
+  set_time_limit(120s)
+  with_tool(() => {
+    expect run_command("2 67 --limit 1 --hunt 11 --longest 20").stdout
+      .ends_with("Fully factored.\n")
+    expect run_command("2 67 --limit 1 --hunt 10 --longest 1").stdout
+      .ends_with("\n1 composite of more than 1 digit was not hunted.\n")
+  })
+}
+
+test "a prime isn't counted as left out, however long it is" with scenarios {
+  with_tool(() => {
+    expect run_command("2 127 --hunt 10 --longest 30") == run_command("2 127")
+  })
+}
+
+test "the longest length is from 1 to 1,000,000, needs a hunt, and is in the help" with scenarios {
+  with_tool(() => {
+    expect is_usage_error("2 101 --longest 50", "--longest needs --hunt")
+    for digits in ["0", "1000001", "-50", "50.5", "1e3", "1,000", "fifty", ""] {
+      expect is_usage_error("2 101 --hunt 16 --longest {digits}", "--longest")
+    }
+
+    expect run_command("2 11 --limit 1 --hunt 10 --longest 1000000")
+      == run_command("2 11 --limit 1 --hunt 10")
+    expect run_command("--help").stdout.contains("--longest L")
+  })
+}

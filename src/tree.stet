@@ -10,7 +10,7 @@ import ./factors {
   Factors, is_apart, is_product_of_some, keeps_products, keeps_products_of_both,
   parts_divide_product, product, products_join,
 }
-import ./hunt { Hunt }
+import ./hunt { Hunt, Longest }
 import ./known
 import ./number { Number }
 import ./primality { Label }
@@ -22,7 +22,13 @@ import ./rounds
 import ./search { kernels_miss_nothing }
 import ./shares { share_out }
 
-pub data Tree { number: Number, limit: u64, hunted: Digits?, branches: List<Branch> }
+pub data Tree {
+  number: Number,
+  limit: u64,
+  hunted: Digits?,
+  longest: Longest?,
+  branches: List<Branch>,
+}
 
 // A piece, its factors, and a label for each of those.
 pub type Branch {
@@ -52,7 +58,10 @@ pub fn factor(number: Number, known_factors: [Nat], limit: u64, hunt: Hunt? = no
   }
 
   // A hunt for factors of D digits leaves no composite of 2 D digits or fewer.
-  claim if succeeds { result.hunted == hunt?.digits }
+  claim if succeeds {
+    result.hunted == hunt?.digits and result.longest == hunt?.longest
+  }
+
   claim if succeeds and hunt is some(wanted) {
     every branch in result.branches {
       are_longer_than(2 * wanted.digits, branch.labels, branch.factors.parts)
@@ -82,7 +91,7 @@ pub fn factor(number: Number, known_factors: [Nat], limit: u64, hunt: Hunt? = no
 
   proof leaves_multiply_to_pieces(branches, pieces)
   proof known_factors_stay(known_factors, started, branches)
-  Tree { number, limit, hunted: hunt?.digits, branches }
+  Tree { number, limit, hunted: hunt?.digits, longest: hunt?.longest, branches }
 }
 
 // Works out the pieces, and shares the known factors out among them.
