@@ -26,8 +26,9 @@ def is_prime(n):
     return True
 
 
-def run(base, exponent, form, limit, known=(), hunt=None, cores=None):
+def run(base, exponent, form, limit, known=(), hunt=None, cores=None, longest=None):
     arguments = [base, exponent, *known, "--limit", limit] + ([form] if form else [])
+    arguments += ["--longest", longest] if longest else []
     command = [os.environ["PROGRAM"], *map(str, arguments + (["--hunt", hunt] if hunt else []))]
     settings = os.environ | ({"STET_CORES": str(cores)} if cores else {})
     return subprocess.run(command, check=True, capture_output=True, encoding="utf-8", env=settings)
