@@ -174,8 +174,36 @@ fn caveat(tree: Tree) -> Text {
   "Hunted for factors of up to {digits} digits, and may have missed some.\n"
 }
 
+// How many composite leaves have more than this many digits.
+spec fn composites_over(digits: Int, branches: [Branch]) -> Int {
+  branches.sum(branch => count_over(digits, branch.labels, branch.factors.parts))
+}
+
+spec fn count_over(digits: Int, labels: [Label], parts: [Nat]) -> Int {
+  claim result >= 0
+
+  last = parts.last() else return 0
+  is_counted = labels.get(parts.size - 1) == :composite and last.value() >= power(10, digits)
+  count_over(digits, labels, parts[..parts.size - 1]) + Int(is_counted)
+}
+
 // The last line, if any composites were too long for the hunt.
 fn left_out(tree: Tree) -> Text {
+  // Its count is exactly that of the tree's composites with more digits than the longest length.
+  claim if tree.longest is some(most) and composites_over(most, tree.branches) > 0 {
+    total = composites_over(most, tree.branches)
+    result
+      == decimal_with_commas(total)
+        + (if total == 1 { " composite" } else { " composites" })
+        + " of more than "
+        + decimal_with_commas(most)
+        + (if most == 1 { " digit" } else { " digits" })
+        + (if total == 1 { " was" } else { " were" })
+        + " not hunted.\n"
+  } else {
+    result == ""
+  }
+
   longest = tree.longest else return ""
   count = tree.branches.sum(branch => count_longer(longest, branch))
   if count == 0 { return "" }
@@ -186,8 +214,12 @@ fn left_out(tree: Tree) -> Text {
 
 // Counts a repeated composite each time, as the summary does.
 fn count_longer(digits: Size, branch: Branch) -> Int {
+  claim result == count_over(digits, branch.labels, branch.factors.parts)
+
   var count = 0
   for at, part in branch.factors.parts {
+    invariant count == count_over(digits, branch.labels, branch.factors.parts[..at])
+
     if branch.labels[at] is :composite and is_longer_than(digits, part) { count += 1 }
   }
 

@@ -39,6 +39,13 @@ pub spec fn have_only_longer(digits: Int, pieces: [Progress]) -> Bool {
   }
 }
 
+// Whether `longest` leaves a composite out of the hunt.
+spec fn Hunt.passes_over(self, leaf: Nat) -> Bool {
+  @longest is some(most)
+    and leaf.value() >= big.power(10, most)
+    and leaf.value() >= big.power(10, 2 * @digits)
+}
+
 // Takes each piece as the search left it, and reports each split on standard error.
 pub fn Hunt.run(self, pieces: [Piece], searched: [Progress]) -> List<Progress> {
   proved require pieces.size == searched.size
@@ -75,6 +82,17 @@ pub fn Hunt.run(self, pieces: [Piece], searched: [Progress]) -> List<Progress> {
 
 fn Hunt.quarries(self, pieces: [Progress], next_attempts: Map<Nat, Size>) -> List<Quarry> {
   claim if result.is_empty() { have_only_longer(2 * @digits, pieces) }
+
+  // A composite that's too long gets no attempts, and any other is hunted until it has had them
+  // all.
+  claim every quarry in result { not @passes_over(quarry.leaf) }
+  claim every progress in pieces {
+    every leaf in progress.composites() {
+      @passes_over(leaf)
+        or (next_attempts.get(leaf) else 0) >= attempt_count(@digits)
+        or any quarry in result { quarry.leaf == leaf }
+    }
+  }
 
   count = attempt_count(@digits)
   short_bound = Nat.from_u64(10).pow(2 * @digits)

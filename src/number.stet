@@ -54,7 +54,22 @@ pub fn exact_quotient(dividend: Nat, divisor: Nat) -> Nat {
 // Whether n has more than this many digits. The power of ten may be far longer than n, so it's only
 // worked out if n's bits don't settle it.
 pub fn is_longer_than(digits: Size, n: Nat) -> Bool {
+  claim result == (n.value() >= big.power(10, digits))
+
+  proof three_bits_fit_a_digit(digits)
+  proof big.power_of_two_is_monotonic(min(n.bit_length(), 3 * digits), 3 * digits)
   n.bit_length() > 3 * digits and n.compare(Nat.from_u64(10).pow(digits)) >= 0
+}
+
+proof fn three_bits_fit_a_digit(digits: Size) {
+  claim big.power(2, 3 * digits) <= big.power(10, digits)
+
+  if digits > 0 {
+    three_bits_fit_a_digit(digits - 1)
+    prove big.power(2, 3 * digits) == 8 * big.power(2, 3 * digits - 3) by {
+      unfold big.power(2, 3 * digits) 3
+    }
+  }
 }
 
 expect Number { base: 10, exponent: 5, form: :minus_one }.value() == Nat.from_u64(99_999)
