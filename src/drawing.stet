@@ -218,8 +218,6 @@ fn count_longer(digits: Size, branch: Branch) -> Int {
 
   var count = 0
   for at, part in branch.factors.parts {
-    invariant count == count_over(digits, branch.labels, branch.factors.parts[..at])
-
     if branch.labels[at] is :composite and is_longer_than(digits, part) { count += 1 }
   }
 

@@ -64,12 +64,7 @@ pub fn is_longer_than(digits: Size, n: Nat) -> Bool {
 proof fn three_bits_fit_a_digit(digits: Size) {
   claim big.power(2, 3 * digits) <= big.power(10, digits)
 
-  if digits > 0 {
-    three_bits_fit_a_digit(digits - 1)
-    prove big.power(2, 3 * digits) == 8 * big.power(2, 3 * digits - 3) by {
-      unfold big.power(2, 3 * digits) 3
-    }
-  }
+  if digits > 0 { three_bits_fit_a_digit(digits - 1) }
 }
 
 expect Number { base: 10, exponent: 5, form: :minus_one }.value() == Nat.from_u64(99_999)
