@@ -63,13 +63,27 @@ time. The same command prints the same tree on any number of cores, so repeating
        └─ proved prime    341117531003194129  (18 digits)
     Fully factored.
 
-If a composite is left, the last line is "Hunted for factors of up to 16 digits, and may have missed
-some."
+If a composite is left, the summary is followed by "Hunted for factors of up to 16 digits, and may have
+missed some."
+
+### Leaving the longest out
+A hunt spends nearly all its time on the longest leaves. With `--longest L`, where L is from 1 to
+1,000,000, it passes over the composites of more than L digits. They stay in the tree, and one more line
+counts them. The length is the leaf's own, after the search and your known factors, and a shorter leaf
+gets the same hunt as it would without `--longest`.
+
+    $ out/cyclo 10 10000 --hunt 20 --longest 200
+    ...
+    8 composites are left, with no factor up to 100,000,000,000.
+    Hunted for factors of up to 20 digits, and may have missed some.
+    6 composites of more than 200 digits were not hunted.
+
+A composite of 2D digits or fewer is still always split, so an L below 2D gives the same tree as 2D does.
 
 ### The effort
-A composite that's left has been divided by the primes below 65,536, checked for being a power, and
-given the elliptic curves of **every row up to D**. They're Suyama's, with σ = 6, 7, 8 and so on, counted
-across the rows. B2 is always 100 times B1.
+A composite that's left, unless `--longest` left it out, has been divided by the primes below 65,536,
+checked for being a power, and given the elliptic curves of **every row up to D**. They're Suyama's, with
+σ = 6, 7, 8 and so on, counted across the rows. B2 is always 100 times B1.
 
 | D | Curves | B1 | Curves so far | Primes of D digits found, estimated | Measured |
 |-:|-:|-:|-:|-:|-:|
@@ -116,6 +130,7 @@ larger D that's only estimated, at less than one in a billion.
 |-|-|-|
 | `10 1000 --repunit --hunt 20` | 3 s | 17 MB |
 | `10 1000 --repunit --hunt 25` | 28 s | 22 MB |
+| `10 10000 --hunt 20 --longest 200` | 5 s | 19 MB |
 | `10 3001 --repunit --hunt 15` | 36 s | 120 MB |
 | `10 25013 --repunit --hunt 10` | 77 s | 240 MB |
 
@@ -136,7 +151,7 @@ times as long, since the hunt doesn't use the transforms.
 5. A long leaf is labeled by powers modulo the b^e - 1 or b^e + 1 that it divides, with Fourier
    transforms in place of long multiplication and division. (src/primality.stet, src/ring.stet,
    src/fourier.stet)
-6. A hunt takes all the composite leaves through one row of its table before the next, shortest first.
+6. A hunt takes all of its composite leaves through one row of its table before the next, shortest first.
    Each core runs eight curves at a time, in the lanes of its vectors. (src/hunt.stet, src/effort.stet,
    src/blind_spots.stet, src/curves.stet, src/plan.stet, src/montgomery.stet)
 
@@ -173,9 +188,13 @@ src/primes.stet, src/orders.stet and src/proofs/.
   squares and the float kernel lose no prime*. Those three are only tested. `kernels_miss_nothing` in
   src/search.stet says exactly what's taken for granted of them. The proof covers all the rest: the
   rounds, the families' shared tests, the progressions, the blocks, the batches and the word kernel.
-- **The hunt.** With `--hunt D`, every leaf that's called composite has more than 2D digits. No hunt
-  starts until the known factors are accepted. Each number that it reports divides the piece that it's
-  reported in. None of that depends on the curves being right.
+- **The hunt.** With `--hunt D`, every leaf that's called composite has more than 2D digits, whatever
+  `--longest` is. No hunt starts until the known factors are accepted. Each number that it reports
+  divides the piece that it's reported in. None of that depends on the curves being right.
+- **What's left out.** With `--longest L`, the hunt never picks a leaf that has more than L digits and
+  more than 2D. It picks every other composite that hasn't had all its attempts. The line that says
+  what wasn't hunted is printed exactly when the tree has composites of more than L digits, and gives
+  their exact number.
 - **Labels below 3.3 × 10^24.** A leaf that's called composite isn't prime. Any other is called proved
   prime, and is one of the first 13 primes or passes the strong test to all of them. That only primes
   do is Sorenson and Webster's published result, and isn't proved here.
@@ -218,6 +237,9 @@ src/primes.stet, src/orders.stet and src/proofs/.
   factors come first, that a find is divided out as often as it goes, and that each split is reported
   at once, with its smaller part written out in full. A script gives those numbers back as known
   factors.
+- **That `--longest` changes nothing else:** a leaf that's picked gets the same attempts as without it,
+  and one that isn't stays whole. A script compares the leaves and the reports with those of a whole
+  hunt, and of none.
 - That a base is replaced by its *smallest* root, and that known factors which overlap are split
   further than each would be alone.
 - Reading the numbers on the command line, the labels' words, and the rest of the drawing: its first
