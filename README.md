@@ -182,28 +182,27 @@ src/primes.stet, src/orders.stet and src/proofs/.
   are above 1 and multiply back to it, and the pieces multiply to exactly the number.
 - **Known factors.** They're refused exactly when one of them is below 2 or doesn't divide the number,
   and then nothing goes to standard output. Otherwise each is a leaf, or a product of leaves.
-- **The shortcut.** Every prime below 2^64 that divides a piece is either tried directly, or is a
-  candidate that passes the piece's test.
-- **The search.** No composite leaf has a factor up to the limit, *provided that the sieve, the
-  squares and the float kernel lose no prime*. Those three are only tested. `kernels_miss_nothing` in
-  src/search.stet says exactly what's taken for granted of them. The proof covers all the rest: the
-  rounds, the families' shared tests, the progressions, the blocks, the batches and the word kernel.
+- **The shortcut.** Trying only the divisors that a piece allows skips none of its prime factors below
+  2^64, since 2 and the primes of d are tried separately.
+- **The search.** No composite leaf has a factor up to the limit, *provided that three fast steps lose
+  no prime*: the sieve, the check for squares and the powers in floating point. Those are only tested.
+  `kernels_miss_nothing` in src/search.stet says exactly what's taken for granted of them.
 - **The hunt.** With `--hunt D`, every leaf that's called composite has more than 2D digits, whatever
   `--longest` is. No hunt starts until the known factors are accepted. Each number that it reports
   divides the piece that it's reported in. None of that depends on the curves being right.
-- **What's left out.** With `--longest L`, the hunt never picks a leaf that has more than L digits and
-  more than 2D. It picks every other composite that hasn't had all its attempts. The line that says
-  what wasn't hunted is printed exactly when the tree has composites of more than L digits, and gives
-  their exact number.
+- **What's left out.** With `--longest L`, the line that says what wasn't hunted is printed exactly
+  when the tree has composites of more than L digits, and gives their exact number. When the hunt lists
+  the composites that still need work, it passes over just those with more than L digits and more than
+  2D. That it then hunts all of that list, and nothing else, is only tested.
 - **Labels below 3.3 × 10^24.** A leaf that's called composite isn't prime. Any other is called proved
-  prime, and is one of the first 13 primes or passes the strong test to all of them. That only primes
-  do is Sorenson and Webster's published result, and isn't proved here.
-- **Larger labels.** "Proved prime" is only given to a 2^p - 1 that passed the Lucas-Lehmer test, and
-  "probably prime" only after the strong test to base 2 and the Lucas test have both passed.
-  "Composite" is only given to a number that isn't prime, has failed one of those three tests, or for
-  which no Lucas parameter was found. With long division as the arithmetic, the strong test, the Lucas
-  test for a given parameter and the Lucas-Lehmer test each follow their definitions.
-- **No label is stale, or skipped.** Each is the one that `label` gives its own leaf.
+  prime, and is one of the first 13 primes or passes the Miller-Rabin test to all of them. That only
+  primes do is Sorenson and Webster's published result, and isn't proved here.
+- **The tests behind larger labels.** "Proved prime" is only given to a 2^p - 1 that passed the
+  Lucas-Lehmer test. "Probably prime" needs both halves of Baillie-PSW: Miller-Rabin to base 2, and a
+  Lucas test. "Composite" means that the number isn't prime, failed a test of one of those three kinds,
+  or had no parameter for the Lucas test. The tests are proved to follow their definitions when they
+  use long division. *Most long leaves use transforms instead, and those are only tested.*
+- **Every leaf has a label,** which was worked out for that very number, and not before a split.
 - **The printing.** Once the command line is accepted, the tree is worked out from its values. Unless a
   factor is refused or the output can't be written, the run prints the drawing and exits with 0. The
   leaves on its lines, with their exponents, multiply back to the number, and each is written out in
@@ -219,29 +218,30 @@ src/primes.stet, src/orders.stet and src/proofs/.
 - What a hunt finds is only reported and used if it's above 1 and divides its leaf exactly.
 
 ### Only tested
-- **The sieve, the squares and the float kernel,** with the chains that it follows. They're compared
-  with dividing by each prime, with Euler's criterion and with word-sized powers, and the whole search
-  with trial division. The bounds on the floats' rounding are worked out by hand, in comments, and a
-  test checks that the chains keep within them.
-- **The transforms and src/ring.stet,** which label most leaves of over 210 digits or so. They're
-  compared with long multiplication, up to the largest digits that they take. Their rounding bound is
-  worked out by hand too.
+- **The sieve, the check for squares and the powers in floating point.** They're compared with
+  dividing by each prime, with Euler's criterion and with word-sized powers, and the whole search with
+  trial division. The bounds on the floats' rounding are worked out by hand, in comments, and a test
+  checks that the powers keep within them.
+- **The transforms and src/ring.stet,** which label most leaves of over 210 digits or so, and 2^p - 1
+  from about 155 digits. They're compared with long multiplication, up to the largest digits that they
+  take. Their rounding bound is worked out by hand too.
 - **That larger labels are right.** It's a published theorem that every prime passes the Lucas test,
   and that the Lucas-Lehmer test settles 2^p - 1. Choosing the modulus and the Lucas parameter has no
   proof either. The labels are compared with published primes and pseudoprimes, and with a separate
   test in Python.
-- **What the hunt finds, and that it ends.** Its arithmetic is compared with long multiplication, up to
+- **The hunt's effort, what it finds, and that it ends.** No proof says that a composite that's left
+  has had the curves in the table. The hunt's arithmetic is compared with long multiplication, up to
   the largest digits that it takes, and its curves with counting their points. The rates are measured
   or estimated, as above.
 - **The hunt's order and its reports:** that the tree is the same on any number of cores, that short
   factors come first, that a find is divided out as often as it goes, and that each split is reported
   at once, with its smaller part written out in full. A script gives those numbers back as known
   factors.
-- **That `--longest` changes nothing else:** a leaf that's picked gets the same attempts as without it,
-  and one that isn't stays whole. A script compares the leaves and the reports with those of a whole
-  hunt, and of none.
+- **That `--longest` changes nothing else:** a leaf that's short enough gets the same hunt as without
+  it, and one that's left out stays whole. A script compares the leaves and the reports with those of a
+  whole hunt, and of none.
 - That a base is replaced by its *smallest* root, and that known factors which overlap are split
   further than each would be alone.
 - Reading the numbers on the command line, the labels' words, and the rest of the drawing: its first
-  line, its outline, the pieces' names, and the other things that its summary can say. A script
-  multiplies the printed leaves back.
+  line, its outline, the pieces' names, which piece a leaf is drawn under, and the rest of its summary,
+  such as how many composites are left. A script multiplies the printed leaves back.
