@@ -57,3 +57,42 @@ All of this was checked with Python's arithmetic or against published primes, an
   to 16, and all of those with D - 5 or fewer.
 - Odd and out-of-range arguments, known factors of up to 131,071 digits, a full or closed output,
   and signals during a hunt.
+
+## 2027-01-09, of e348d85
+A second review of the same code, which looked where the first didn't. I found no new bug. The code
+hasn't changed, so the two bugs and five questions above are still open. The times are on four cores
+with AVX-512.
+
+### For the owner to decide
+NOTES.md names or implies both of these, so neither is a bug.
+- **A huge number's small factors wait for the label of what's left.** `2 1000151 --limit 1e9` prints
+  nothing for 12 minutes, and then shows the factor 2000303, which is its very first candidate. The time
+  goes on calling the other 301,070 digits composite, and no option skips that.
+- **A hunt repeats what the search has settled.** `10 25013 --repunit --hunt 10` takes 76 s, and 2 s
+  without the hunt, though the search has already ruled out every factor of up to 11 digits. It then says
+  that it "may have missed some" of up to 10 digits, just under "no factor up to 100,000,000,000".
+
+### What I tried
+This was on the program that `stet release` makes, unless a line says otherwise, and it found nothing.
+- **Without AVX-512.** A build with `--no-avx512` printed the same trees for over 300 numbers. In six
+  timed runs it took at most 2.6 times as long.
+- **The search against the hunt.** 307 numbers of up to 2,500 digits, with exponents of many factors and
+  bases of awkward shapes, such as 255 × 2^22 or those beside 2^50 and 10^15. Each was searched to 10^9 or
+  more, and also hunted with almost no search. Neither missed a prime up to the limit that the other
+  found, except in leaves that `--longest` left out.
+- **The hunt's highest rows.** Through a caller that isn't committed, Brent's curve (σ = 14152267) found
+  the 40-digit factor of 2^1024 + 1 at each B1 from 400,000 to 4,000,000, and rightly not at 300,000.
+  Whole hunts with D of 25 to 40 finished 2^256 + 1, 2^2048 + 1, 2^257 - 1, 2^293 - 1 and 71 ones.
+- **The hunt on long leaves.** It found a known prime in each of 11 leaves of 2,500 to 18,500 digits,
+  each just short of a length where its arithmetic changes to smaller digits.
+- **Labels with large bases.** Python agreed on 15,000 long leaves with bases from 1,500 to 2,200,000,
+  on both builds. 360 of them were primes.
+- **Longer primes.** 11 published primes and probable primes were labeled rightly, up to 2^756839 - 1,
+  which has 227,832 digits.
+- **Other slow cases.** I timed 11,000 runs on numbers of mostly 2,000 to 12,000 digits, with bases below
+  100. None took over 15 times the usual time for its length.
+- **Resuming large trees.** Giving back all the leaves, up to 525 of them for `2 720720`, printed the
+  same tree in about the same time.
+- **Its surroundings.** 1 to 256 cores, a small stack or address space, `nohup`, stopping and
+  continuing, a terminal that goes away, a closed or full standard error, a slow nonblocking pipe, a
+  limit on file size, and options that are repeated or put among the factors.
