@@ -392,9 +392,10 @@ test "the short leaves are hunted, and the long ones counted" with scenarios {
       "│  ├─ proved prime    4001",
       "│  ├─ proved prime    76001",
       "│  ├─ proved prime    1610501",
-      "│  └─ composite       204197839688954389537207557313394430758230445955136609095227"
-        + "48151529444126045991543863430264933235708319957902102349998876248693378251823236310814"
-        + "8076680374184994860585174168395519559501  (186 digits)",
+      "│  ├─ probably prime  328860825016571872479045571957887490206894599424863195787742706564908"
+        + "22624175142646095920001  (92 digits)",
+      "│  └─ probably prime  620924792968771829387253097017636127018859348736865112160749990220434"
+        + "5107547278766048583639501  (94 digits)",
       "└─ Φ1000(10)",
       "   ├─ proved prime    24001",
       "   ├─ proved prime    1378001",
@@ -403,11 +404,11 @@ test "the short leaves are hunted, and the long ones counted" with scenarios {
         + "88810370638956029662779896979972610710565166210885557971602511348194464199715697097029"
         + "33804339120184723085935195808222716374680091380539561930141339499028514227262483785996"
         + "297454190037739262805872245534164515475784301975473091580495012530598001  (390 digits)",
-      "2 composites are left, with no factor up to 100,000,000,000.",
+      "1 composite is left, with no factor up to 100,000,000,000.",
       "Hunted for factors of up to 20 digits, and may have missed some.",
-      "2 composites of more than 60 digits were not hunted.",
+      "1 composite of more than 60 digits was not hunted.",
     ])
-    expect finds == ["cyclo: found 14103673319201 in Φ100(10)"]
+    expect finds == []
   })
 }
 
@@ -515,5 +516,97 @@ test "the longest length is from 1 to 1,000,000, needs a hunt, and is in the hel
     expect run_command("2 11 --limit 1 --hunt 10 --longest 1000000")
       == run_command("2 11 --limit 1 --hunt 10")
     expect run_command("--help").stdout.contains("--longest L")
+  })
+}
+
+test "a piece's halves are split off, though no search or hunt could reach them" with scenarios {
+  set_time_limit(120s)
+  with_tool(() => {
+    expect run_command("2 566 --plus") == printed([
+      "2^566 + 1  (171 digits)",
+      "├─ Φ4(2)",
+      "│  └─ proved prime    5",
+      "└─ Φ1132(2)",
+      "   ├─ probably prime  310827022756116651347113905091763025062784982744616330747174277879633"
+        + "3223910258298061  (85 digits)",
+      "   └─ probably prime  155413511378058325673556952545881512531392602876034158026702846618408"
+        + "02443732044480513  (86 digits)",
+      "Fully factored, if the probable primes are prime.",
+    ])
+  })
+}
+
+test "halves need no search, and a base may have a square factor" with scenarios {
+  set_time_limit(120s)
+  with_tool(() => {
+    expect run_command("20 35 --repunit --limit 1") == printed([
+      "(20^35 - 1)/19  (45 digits)",
+      "├─ Φ5(20)",
+      "│  ├─ proved prime    251",
+      "│  └─ composite       671",
+      "├─ Φ7(20)",
+      "│  └─ composite       67368421",
+      "└─ Φ35(20)",
+      "   ├─ composite       2441576160715231  (16 digits)",
+      "   └─ composite       6527898023267251  (16 digits)",
+      "4 composites are left, with no factor up to 1.",
+    ])
+  })
+}
+
+test "the search goes on in each half" with scenarios {
+  set_time_limit(120s)
+  with_tool(() => {
+    expect run_command("12 45 --plus --limit 100") == printed([
+      "12^45 + 1  (49 digits)",
+      "├─ Φ2(12)",
+      "│  └─ proved prime    13",
+      "├─ Φ6(12)",
+      "│  ├─ proved prime    7",
+      "│  └─ proved prime    19",
+      "├─ Φ10(12)",
+      "│  └─ proved prime    19141",
+      "├─ Φ18(12)",
+      "│  ├─ proved prime    1657",
+      "│  └─ proved prime    1801",
+      "├─ Φ30(12)",
+      "│  ├─ proved prime    31",
+      "│  ├─ proved prime    421",
+      "│  └─ proved prime    35671",
+      "└─ Φ90(12)",
+      "   ├─ composite       8554703697721  (13 digits)",
+      "   └─ proved prime    9298142299081  (13 digits)",
+      "1 composite is left, with no factor up to 100.",
+    ])
+  })
+}
+
+test "halves are those of the base's root, and combine with a known factor" with scenarios {
+  set_time_limit(120s)
+  with_tool(() => {
+    expect run_command("100 75 421897059901 --plus --limit 30000") == printed([
+      "100^75 + 1  (151 digits)",
+      "├─ Φ4(10)",
+      "│  └─ proved prime    101",
+      "├─ Φ12(10)",
+      "│  └─ proved prime    9901",
+      "├─ Φ20(10)",
+      "│  ├─ proved prime    3541",
+      "│  └─ proved prime    27961",
+      "├─ Φ60(10)",
+      "│  ├─ proved prime    61",
+      "│  ├─ proved prime    4188901",
+      "│  └─ proved prime    39526741",
+      "├─ Φ100(10)",
+      "│  ├─ proved prime    60101",
+      "│  ├─ proved prime    7019801",
+      "│  ├─ proved prime    14103673319201  (14 digits)",
+      "│  └─ proved prime    1680588011350901  (16 digits)",
+      "└─ Φ300(10)",
+      "   ├─ proved prime    601",
+      "   ├─ composite       16473376036638851913976697204625458401  (38 digits)",
+      "   └─ composite       10100500997979950000299994979980100501001  (41 digits)",
+      "2 composites are left, with no factor up to 30,000.",
+    ])
   })
 }
