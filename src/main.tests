@@ -216,7 +216,7 @@ test "a hunt needs no search, and divides a prime out as often as it goes" with 
       "   └─ proved prime    556338525912325157  (18 digits)",
       "Fully factored.",
     ])
-    expect finds.size == 10 and finds.count(line => line == "cyclo: found 1093 in Φ364(2)") == 1
+    expect finds.size == 7 and finds.count(line => line == "cyclo: found 1093 in Φ364(2)") == 1
   })
 }
 

@@ -53,6 +53,6 @@ assert check(2, 397, None, 1, 10, 30, [2383 * 6353 * 50023 * 53993 * 202471]) ==
 
 # A whole hunt of this number takes many minutes.
 outcome = run(10, 10000, None, "1e11", hunt=20, longest=200)
-assert outcome.stdout.endswith("6 composites of more than 200 digits were not hunted.\n")
+assert outcome.stdout.endswith("7 composites of more than 200 digits were not hunted.\n")
 printed = LEAF.findall(outcome.stdout)
-assert sum(label == "composite" and len(digits) > 200 for label, digits, _ in printed) == 6
+assert sum(label == "composite" and len(digits) > 200 for label, digits, _ in printed) == 7

@@ -34,9 +34,9 @@ assert 426011 in leaves(26708, 13, "--repunit", "1e8")
 
 # A thousand ones, and then the same with two published factors that are beyond the limit.
 ones = leaves(10, 1000, "--repunit", "1e11")
-assert 10893295001 in ones and len(composites(ones)) == 3
+assert 10893295001 in ones and len(composites(ones)) == 1
 ones = leaves(10, 1000, "--repunit", "1e11", [14103673319201, 176144543406001])
-assert ones[1680588011350901] == "proved prime" and len(composites(ones)) == 1
+assert ones[1680588011350901] == "proved prime" and len(composites(ones)) == 0
 
 # Published factors that take billions of candidates to reach.
 assert 190274191361 in leaves(2, 4096, "--plus", "2e11")
@@ -54,7 +54,8 @@ for base in [2, 3, 7, 10, 12, 99, 1001, 65537]:
         leaves(base, rng.randint(1500, 4000) // base.bit_length(), form, "1e6")
 
 # Whole trees at full depth, where pieces share long progressions. The digest is of what the program
-# printed before it was tuned, with a plain sieve and long division.
+# printed before it was tuned, with a plain sieve and long division. For the eight numbers that have
+# halves, it's of what the program printed before it knew of them, when it was given them as factors.
 runs = [
     f"{base} {exponent}{form}"
     for base, first in [(10, 325), (2, 1020)]
@@ -64,7 +65,7 @@ runs = [
 runs += ["1000003 101 --limit 4e11", "1021 210 --limit 1e10"]
 runs += ["10 20000", "10 8177 --repunit", "2 32768 --plus"]
 trees = b"".join(subprocess.check_output([os.environ["PROGRAM"], *run.split()]) for run in runs)
-expected = "ee1ba7d3ce54eae2df3597ee7456e94f200aced581f1b82b05a13d6768dd8718"
+expected = "b41fcdaad6916505c15a00a2f5b1d0c51b11862690ce486bfe75e8d270beff3b"
 assert hashlib.sha256(trees).hexdigest() == expected
 
 # The search stops once only primes are left, even if they're too long to label in the time that one
