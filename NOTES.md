@@ -1,9 +1,7 @@
 # Notes
 
 ## Open questions about the spec
-- Should `--longest L` override rule 6 when L is below 2D? The ticket passes over every composite of
-  more than L digits, but rule 6 says that none of 2D digits or fewer is printed, and the ticket
-  doesn't lift it. So rule 6 is kept: `2 101 --hunt 16 --longest 20` still splits its 31-digit leaf.
+None.
 
 ## Rules that must always hold
 1. The leaves multiply back to exactly the number that I asked for.
@@ -19,6 +17,7 @@
 8. With `--longest L`, a composite of L digits or fewer gets the same hunt as it does without it.
 9. The count of composites that weren't hunted is exactly that of the tree's composites with more than
    L digits.
+10. No leaf contains primes from both halves of a piece.
 
 ## Other rules
 - A piece that equals 1, which only Φ1(2) does, is left out of the tree.
@@ -26,7 +25,9 @@
 - The summary counts a repeated composite each time, so the one line `15^2` is two composites.
 - A known factor may be given twice, or be the whole number. Each is checked by itself, so giving a
   prime twice doesn't say that its square divides the number. 0 and 1 are refused.
-- Aurifeuillean factors aren't split off by algebra.
+- A piece's halves are shared out among the pieces just as known factors are. So a prime of the
+  exponent that divides a half is split off an earlier piece that it divides too, even if it's above
+  the limit: `20 55 --limit 1` splits 11 off Φ5(20), and `20 35 --limit 1` doesn't.
 - Every leaf gets one of the three labels, however long that takes.
 - Known factors don't make the search skip anything.
 - `--hunt D` takes a whole number from 10 to 40. It finds at least nine in ten of the primes of D

@@ -49,6 +49,21 @@ the output couldn't be written. A closed pipe, as with `| head`, ends it quietly
 | probably prime | It's larger and passed the Baillie-PSW test, which no composite is known to pass. |
 | composite | It failed a test that every prime passes. |
 
+## Aurifeuillean halves
+Algebra splits some pieces once more, into the halves that tables call L and M. Write a piece's base as
+s × m², where s has no square factor. If s is 1 more than a multiple of 4, Φd has halves when d is an odd
+multiple of s, and otherwise when it's an odd multiple of 2s. They're always split off, just as if you had
+given both as known factors, and their leaves go under the piece with no heading of their own.
+
+    $ out/cyclo 2 58 --plus --limit 1
+    2^58 + 1  (18 digits)
+    ├─ Φ4(2)
+    │  └─ proved prime    5
+    └─ Φ116(2)
+       ├─ proved prime    107367629
+       └─ proved prime    536903681
+    Fully factored.
+
 ## Hunting beyond the limit
 `--hunt D` also looks in every composite leaf for factors of up to D digits, where D is from 10 to 40.
 A composite of 2D digits or fewer is hunted until it's split, however long that takes. Each split is
@@ -76,7 +91,7 @@ gets the same hunt as it would without `--longest`.
     ...
     8 composites are left, with no factor up to 100,000,000,000.
     Hunted for factors of up to 20 digits, and may have missed some.
-    6 composites of more than 200 digits were not hunted.
+    7 composites of more than 200 digits were not hunted.
 
 A composite of 2D digits or fewer is still always split, so an L below 2D gives the same tree as 2D does.
 
@@ -139,7 +154,8 @@ times as long, since the hunt doesn't use the transforms.
 
 ## How it works
 1. b^n - 1 is the product of the pieces Φd(b), for the divisors d of n, and each is worked out by exact
-   long division. A base such as 8 or 100 is first replaced by its root. (src/cyclotomic.stet)
+   long division. A base such as 8 or 100 is first replaced by its root. A piece's halves come from a
+   Gauss sum and a greatest common divisor. (src/cyclotomic.stet, src/halves.stet)
 2. 2 and the primes that divide d are tried directly. Every other prime factor of Φd(b) is 1 more than
    a multiple of d. (src/candidates.stet)
 3. A sieve drops the candidates that have a small factor, or for which b is wrongly a square or not
@@ -182,6 +198,8 @@ src/primes.stet, src/orders.stet and src/proofs/.
   are above 1 and multiply back to it, and the pieces multiply to exactly the number.
 - **Known factors.** They're refused exactly when one of them is below 2 or doesn't divide the number,
   and then nothing goes to standard output. Otherwise each is a leaf, or a product of leaves.
+- **The halves.** The two numbers that are worked out as a piece's halves multiply to it, and each is 1,
+  a leaf or a product of leaves. That they're L and M, and which pieces have them, is only tested.
 - **The shortcut.** Trying only the divisors that a piece allows skips none of its prime factors below
   2^64, since 2 and the primes of d are tried separately.
 - **The search.** No composite leaf has a factor up to the limit, *provided that three fast steps lose
@@ -229,6 +247,8 @@ src/primes.stet, src/orders.stet and src/proofs/.
   and that the Lucas-Lehmer test settles 2^p - 1. Choosing the modulus and the Lucas parameter has no
   proof either. The labels are compared with published primes and pseudoprimes, and with a separate
   test in Python.
+- **That the halves are L and M, and that no leaf has primes from both.** A script works them out another
+  way, from their complex roots, and checks that giving them as known factors changes no tree.
 - **The hunt's effort, what it finds, and that it ends.** No proof says that a composite that's left
   has had the curves in the table. The hunt's arithmetic is compared with long multiplication, up to
   the largest digits that it takes, and its curves with counting their points. The rates are measured

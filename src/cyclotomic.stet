@@ -76,7 +76,7 @@ fn pieces_of_ratio(base: Base, top: Int, bottom: Int?) -> List<Piece> {
 fn is_left_out(order: Int, bottom: Int?) -> Bool { bottom is some(lower) and lower % order == 0 }
 
 pub fn Piece.value(self) -> Nat {
-  claim result.value() == phi(@base, @order)
+  claim result.value() == phi(@base, @order) and result.value() > 0
 
   proof phi_is_quotient(@base, @order)
   value_at_power(@order, @base, 1)

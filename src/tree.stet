@@ -10,6 +10,7 @@ import ./factors {
   Factors, is_apart, is_product_of_some, keeps_products, keeps_products_of_both,
   parts_divide_product, product, products_join,
 }
+import ./halves
 import ./hunt { Hunt, Longest }
 import ./known
 import ./number { Number }
@@ -41,7 +42,8 @@ pub type Branch {
   // Each leaf has its own label.
   claim are_labels_of(@labels, Candidates(@piece), @factors.parts)
 
-// Uses the known factors, and finds every prime factor up to `limit`. A hunt then looks for more.
+// Uses the known factors and the pieces' halves, and finds every prime factor up to `limit`. A hunt
+// then looks for more.
 pub fn factor(number: Number, known_factors: [Nat], limit: u64, hunt: Hunt? = none) -> Tree {
   // The leaves multiply back to exactly the number.
   claim if succeeds {
@@ -81,17 +83,37 @@ pub fn factor(number: Number, known_factors: [Nat], limit: u64, hunt: Hunt? = no
     }
   }
 
+  // Nor is any piece's half.
+  claim if succeeds {
+    every branch in result.branches {
+      every half in halves.of(branch.piece) {
+        is_product_of_some(half.value(), all_leaves(result.branches))
+      }
+    }
+  }
+
   known.check(known_factors, number.value())
 
   pieces = cyclotomic.pieces(number)
-  started = start(pieces, known_factors)
+  divisors = known_factors + all_halves(pieces)
+  started = start(pieces, divisors)
   searched = rounds.search_and_label(started, limit)
   found = if hunt is some(wanted) { wanted.run(pieces, searched) } else { searched }
   branches = List.filled_by(pieces.size, at => Branch(pieces[at], found[at]))
 
   proof leaves_multiply_to_pieces(branches, pieces)
-  proof known_factors_stay(known_factors, started, branches)
+  proof known_factors_stay(divisors, started, branches)
   Tree { number, limit, hunted: hunt?.digits, longest: hunt?.longest, branches }
+}
+
+fn all_halves(pieces: [Piece]) -> List<Nat> {
+  claim every half in result { divides(half.value(), cyclotomic.product_of_pieces(pieces)) }
+  claim every piece in pieces {
+    every half in halves.of(piece) { result.has(half) }
+  }
+
+  proof divisors_of_pieces(pieces)
+  parallel.map(pieces, piece => halves.of(piece)).flatten()
 }
 
 // Works out the pieces, and shares the known factors out among them.

@@ -11,6 +11,27 @@ proof fn values_multiply_to_pieces(values: [Nat], pieces: [Piece]) {
   }
 }
 
+proof fn divisors_of_pieces(pieces: [Piece]) {
+  claim every piece in pieces {
+    every n: Nat {
+      if divides(n.value(), phi(piece.base, piece.order)) {
+        divides(n.value(), cyclotomic.product_of_pieces(pieces))
+      }
+    }
+  } by {
+    divisors_of_pieces(pieces[..pieces.size - 1])
+    last = pieces[pieces.size - 1]
+    others = cyclotomic.product_of_pieces(pieces[..pieces.size - 1])
+    if divides(n.value(), others) {
+      primes.divides_multiple(n.value(), others, phi(last.base, last.order))
+    }
+
+    if divides(n.value(), phi(last.base, last.order)) {
+      primes.divides_multiple(n.value(), phi(last.base, last.order), others)
+    }
+  }
+}
+
 spec fn is_for(progress: Progress, piece: Piece) -> Bool {
   progress.piece == Candidates(piece)
     and progress.factors.whole.value() == phi(piece.base, piece.order)
