@@ -117,8 +117,8 @@ test "a wrong command line is refused" with scenarios {
   })
 }
 
-// Checks that the hunt prints this tree, and returns the lines on standard error.
-fn hunt_printing(arguments: Str, tree: [Text]) -> List<Text> {
+// Checks that the command prints this tree, and returns the lines on standard error.
+fn finds_printing(arguments: Str, tree: [Text]) -> List<Text> {
   outcome = run_command(arguments)
   expect outcome.exit_code == 0 and outcome.stdout == tree.join("\n") + "\n"
   outcome.stderr.lines().map(line => copy line)
@@ -127,7 +127,7 @@ fn hunt_printing(arguments: Str, tree: [Text]) -> List<Text> {
 test "a hunt splits a leaf that's beyond the limit" with scenarios {
   set_time_limit(120s)
   with_tool(() => {
-    finds = hunt_printing("2 101 --hunt 16", [
+    finds = finds_printing("2 101 --hunt 16", [
       "2^101 - 1  (31 digits)",
       "└─ Φ101(2)",
       "   ├─ proved prime    7432339208719  (13 digits)",
@@ -141,7 +141,7 @@ test "a hunt splits a leaf that's beyond the limit" with scenarios {
 test "a hunt works on a repunit" with scenarios {
   set_time_limit(120s)
   with_tool(() => {
-    finds = hunt_printing("10 125 --repunit --hunt 22", [
+    finds = finds_printing("10 125 --repunit --hunt 22", [
       "(10^125 - 1)/9  (125 digits)",
       "├─ Φ5(10)",
       "│  ├─ proved prime    41",
@@ -165,7 +165,7 @@ test "a hunt works on a repunit" with scenarios {
 test "a hunt stops once only primes are left, however many digits it may go to" with scenarios {
   set_time_limit(120s)
   with_tool(() => {
-    finds = hunt_printing("2 256 --plus --hunt 40", [
+    finds = finds_printing("2 256 --plus --hunt 40", [
       "2^256 + 1  (78 digits)",
       "└─ Φ512(2)",
       "   ├─ proved prime    1238926361552897  (16 digits)",
@@ -180,7 +180,7 @@ test "a hunt stops once only primes are left, however many digits it may go to" 
 test "a hunt needs no search, and divides a prime out as often as it goes" with scenarios {
   set_time_limit(120s)
   with_tool(() => {
-    finds = hunt_printing("2 364 --limit 1 --hunt 25", [
+    finds = finds_printing("2 364 --limit 1 --hunt 25", [
       "2^364 - 1  (110 digits)",
       "├─ Φ2(2)",
       "│  └─ proved prime    3",
@@ -223,7 +223,7 @@ test "a hunt needs no search, and divides a prime out as often as it goes" with 
 test "a hunt splits a tiny power of a prime" with scenarios {
   set_time_limit(120s)
   with_tool(() => {
-    finds = hunt_printing("3 5 --limit 1 --hunt 10", [
+    finds = finds_printing("3 5 --limit 1 --hunt 10", [
       "3^5 - 1  (3 digits)",
       "├─ Φ1(3)",
       "│  └─ proved prime    2",
@@ -238,7 +238,7 @@ test "a hunt splits a tiny power of a prime" with scenarios {
 test "a composite that's supplied is hunted too" with scenarios {
   set_time_limit(120s)
   with_tool(() => {
-    finds = hunt_printing("2 113 78939089 --limit 1 --hunt 14", [
+    finds = finds_printing("2 113 78939089 --limit 1 --hunt 14", [
       "2^113 - 1  (35 digits)",
       "└─ Φ113(2)",
       "   ├─ proved prime    3391",
@@ -255,7 +255,7 @@ test "a composite that's supplied is hunted too" with scenarios {
 test "if a hunt leaves a composite, one more line says so" with scenarios {
   set_time_limit(120s)
   with_tool(() => {
-    finds = hunt_printing("2 727 --limit 1e6 --hunt 12", [
+    finds = finds_printing("2 727 --limit 1e6 --hunt 12", [
       "2^727 - 1  (219 digits)",
       "└─ Φ727(2)",
       "   └─ composite       70600348967705437423727721055115696583783847796289438117085048"
@@ -289,7 +289,7 @@ test "a hunt's digits are from 10 to 40, and the help lists it" with scenarios {
 test "a leaf that a known factor brings down to the longest length is hunted" with scenarios {
   set_time_limit(120s)
   with_tool(() => {
-    finds = hunt_printing("10 125 1797655751 --repunit --limit 1e6 --hunt 22 --longest 88", [
+    finds = finds_printing("10 125 1797655751 --repunit --limit 1e6 --hunt 22 --longest 88", [
       "(10^125 - 1)/9  (125 digits)",
       "├─ Φ5(10)",
       "│  ├─ proved prime    41",
@@ -313,7 +313,7 @@ test "a leaf that a known factor brings down to the longest length is hunted" wi
 test "a leaf that's one digit too long isn't hunted, and a last line says so" with scenarios {
   set_time_limit(120s)
   with_tool(() => {
-    finds = hunt_printing("10 125 --repunit --hunt 22 --longest 87", [
+    finds = finds_printing("10 125 --repunit --hunt 22 --longest 87", [
       "(10^125 - 1)/9  (125 digits)",
       "├─ Φ5(10)",
       "│  ├─ proved prime    41",
@@ -338,7 +338,7 @@ test "a leaf that's one digit too long isn't hunted, and a last line says so" wi
 test "the short leaves are hunted, and the long ones counted" with scenarios {
   set_time_limit(120s)
   with_tool(() => {
-    finds = hunt_printing("10 1000 --repunit --hunt 20 --longest 60", [
+    finds = finds_printing("10 1000 --repunit --hunt 20 --longest 60", [
       "(10^1000 - 1)/9  (1,000 digits)",
       "├─ Φ2(10)",
       "│  └─ proved prime    11",
@@ -415,7 +415,7 @@ test "the short leaves are hunted, and the long ones counted" with scenarios {
 test "a composite of exactly the longest length isn't counted as left out" with scenarios {
   set_time_limit(120s)
   with_tool(() => {
-    finds = hunt_printing("2 727 --limit 1e6 --hunt 12 --longest 219", [
+    finds = finds_printing("2 727 --limit 1e6 --hunt 12 --longest 219", [
       "2^727 - 1  (219 digits)",
       "└─ Φ727(2)",
       "   └─ composite       706003489677054374237277210551156965837838477962894381170850"
@@ -432,7 +432,7 @@ test "a composite of exactly the longest length isn't counted as left out" with 
 test "only the composites that are too long are counted as left out" with scenarios {
   set_time_limit(120s)
   with_tool(() => {
-    finds = hunt_printing("2 2181 --limit 1e6 --hunt 10 --longest 300", [
+    finds = finds_printing("2 2181 --limit 1e6 --hunt 10 --longest 300", [
       "2^2181 - 1  (657 digits)",
       "├─ Φ3(2)",
       "│  └─ proved prime    7",
@@ -460,7 +460,7 @@ test "only the composites that are too long are counted as left out" with scenar
 test "a hunt ends at once if every composite is too long" with scenarios {
   set_time_limit(120s)
   with_tool(() => {
-    finds = hunt_printing("2 4096 --plus --hunt 40 --longest 1000", [
+    finds = finds_printing("2 4096 --plus --hunt 40 --longest 1000", [
       "2^4096 + 1  (1,234 digits)",
       "└─ Φ8192(2)",
       "   ├─ proved prime    114689",
@@ -608,5 +608,19 @@ test "halves are those of the base's root, and combine with a known factor" with
       "   └─ composite       10100500997979950000299994979980100501001  (41 digits)",
       "2 composites are left, with no factor up to 30,000.",
     ])
+  })
+}
+
+test "the search reports a prime above 100,000,000,000" with scenarios {
+  set_time_limit(120s)
+  with_tool(() => {
+    finds = finds_printing("2 199 --limit 1e12", [
+      "2^199 - 1  (60 digits)",
+      "└─ Φ199(2)",
+      "   ├─ proved prime    164504919713",
+      "   └─ probably prime  4884164093883941177660049098586324302977543600799  (49 digits)",
+      "Fully factored, if the probable primes are prime.",
+    ])
+    expect finds == ["cyclo: found 164504919713 in Φ199(2)"]
   })
 }
