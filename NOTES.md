@@ -18,6 +18,8 @@ None.
 9. The count of composites that weren't hunted is exactly that of the tree's composites with more than
    L digits.
 10. No leaf contains primes from both halves of a piece.
+11. Every number that's reported as found divides the piece that's named, and a later run accepts it as
+    a known factor.
 
 ## Other rules
 - A piece that equals 1, which only Φ1(2) does, is left out of the tree.
@@ -30,6 +32,10 @@ None.
   the limit: `20 55 --limit 1` splits 11 off Φ5(20), and `20 35 --limit 1` doesn't.
 - Every leaf gets one of the three labels, however long that takes.
 - Known factors don't make the search skip anything.
+- The search splits a leaf's primes off from the smallest up. The last is the cofactor and gets no
+  line, even if it's within the limit.
+- Whether a prime gets a line depends on how it was split off that piece. So the search may report one
+  that divides the exponent, or a composite that I supplied: `10 50026` reports 3 in Φ1(10).
 - `--hunt D` takes a whole number from 10 to 40. It finds at least nine in ten of the primes of D
   digits, and misses one of D - 5 digits or fewer less than once in a thousand times.
 - The hunt starts once the known factors are accepted and the search is over. It takes in every

@@ -49,6 +49,16 @@ the output couldn't be written. A closed pipe, as with `| head`, ends it quietly
 | probably prime | It's larger and passed the Baillie-PSW test, which no composite is known to pass. |
 | composite | It failed a test that every prime passes. |
 
+## Finds as the search goes
+When the search splits a prime off a composite, it writes a line to standard error at once, if the prime
+is above 100,000,000,000 or the whole number has more than 20,000 digits. If you interrupt a run, give
+those primes as known factors next time. Other finds are quick to get again, so they get no line. Nor does
+the cofactor, or a factor that comes from algebra, the exponent or you.
+
+    $ out/cyclo 2 1000151 --limit 1e9
+    cyclo: found 2000303 in Φ1000151(2)
+    ...
+
 ## Aurifeuillean halves
 Algebra splits some pieces once more, into the halves that tables call L and M. Write a piece's base as
 s × m², where s has no square factor. If s is 1 more than a multiple of 4, Φd has halves when d is an odd
@@ -163,7 +173,7 @@ times as long, since the hunt doesn't use the transforms.
    src/sieve.stet, src/squares.stet, src/family.stet)
 4. The rest are tested by a word-sized power of b, 64 at a time on every core. The long number is
    divided only by those that pass. (src/chain.stet, src/batch.stet, src/rounds.stet,
-   src/progress.stet)
+   src/progress.stet, src/finds.stet)
 5. A long leaf is labeled by powers modulo the b^e - 1 or b^e + 1 that it divides, with Fourier
    transforms in place of long multiplication and division. (src/primality.stet, src/ring.stet,
    src/fourier.stet)
@@ -205,9 +215,10 @@ src/primes.stet, src/orders.stet and src/proofs/.
 - **The search.** No composite leaf has a factor up to the limit, *provided that three fast steps lose
   no prime*: the sieve, the check for squares and the powers in floating point. Those are only tested.
   `kernels_miss_nothing` in src/search.stet says exactly what's taken for granted of them.
+- **The finds.** Each number that the search or a hunt reports divides the piece that it's reported in.
 - **The hunt.** With `--hunt D`, every leaf that's called composite has more than 2D digits, whatever
-  `--longest` is. No hunt starts until the known factors are accepted. Each number that it reports
-  divides the piece that it's reported in. None of that depends on the curves being right.
+  `--longest` is. No hunt starts until the known factors are accepted. None of that
+  depends on the curves being right.
 - **What's left out.** With `--longest L`, the line that says what wasn't hunted is printed exactly
   when the tree has composites of more than L digits, and gives their exact number. When the hunt lists
   the composites that still need work, it passes over just those with more than L digits and more than
@@ -249,6 +260,8 @@ src/primes.stet, src/orders.stet and src/proofs/.
   test in Python.
 - **That the halves are L and M, and that no leaf has primes from both.** A script works them out another
   way, from their complex roots, and checks that giving them as known factors changes no tree.
+- **Which primes the search reports, and that it doesn't wait.** A script compares the lines with the
+  trees, gives the primes back as known factors, and interrupts runs that would take many minutes.
 - **The hunt's effort, what it finds, and that it ends.** No proof says that a composite that's left
   has had the curves in the table. The hunt's arithmetic is compared with long multiplication, up to
   the largest digits that it takes, and its curves with counting their points. The rates are measured

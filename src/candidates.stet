@@ -25,7 +25,7 @@ pub spec fn Candidates.is_hit(self, n: Int) -> Bool {
 // By Fermat's little theorem, the order divides p - 1, and so does 2. If the order is even, half of
 // it gives a square root of 1 other than 1, which is -1.
 pub fn Candidates.new(piece: Piece) -> Candidates {
-  claim result.base == piece.base
+  claim result.base == piece.base and result.order() == piece.order
 
   // The shortcut misses none of the piece's primes.
   claim every prime: u64 {
@@ -39,6 +39,11 @@ pub fn Candidates.new(piece: Piece) -> Candidates {
   is_plus = piece.order % 2 == 0
   exponent = if is_plus { piece.order / 2 } else { piece.order }
   Candidates { base: piece.base, exponent, is_plus }
+}
+
+// The order of the piece that these are for.
+pub fn Candidates.order(self) -> Int {
+  if @is_plus { 2 * @exponent } else { @exponent }
 }
 
 // Returns the primes that may divide the piece without being candidates.

@@ -54,6 +54,13 @@ pub fn Factors.new(take whole: Nat) -> Factors {
   Factors { parts: if is_above_one(whole) { [whole] } else { [] }, whole }
 }
 
+// Whether `divisor` is inside a larger part.
+pub fn Factors.hides(self, divisor: Nat) -> Bool {
+  claim result == not is_apart(divisor.value(), @parts)
+
+  @parts.any(part => proper_quotient(part, divisor) is not none)
+}
+
 // Splits `divisor` off every part as many times as it divides that part.
 pub fn Factors.divide_out(edit self, divisor: Nat) {
   require is_above_one(divisor)

@@ -4,14 +4,14 @@
 // attempt. So the order in which the leaves take turns, and how many attempts are made at once,
 // can't change the tree.
 import big { Nat }
-import io
 import parallel
 import ./cyclotomic { Piece, phi }
 import ./effort { Attempt, Digits, attempt_count }
-import ./factors { is_above_one }
+import ./factors
+import ./finds
 import ./number { exact_quotient, is_longer_than }
 import ./plan { Bound, Plan }
-import ./primes { divides }
+import ./primes
 import ./progress { Progress, are_longer_than }
 
 // The most digits that a composite may have, and still be hunted.
@@ -176,17 +176,9 @@ fn settle(
   smaller = if part.compare(other) <= 0 { part } else { other }
   proof factors.part_divides_product(leaf, before)
   proof primes.cofactor_divides(part.value(), leaf.value())
-  announce(smaller, piece)
+  finds.announce(smaller, piece)
   progress.split(smaller)
   for each in progress.factors.parts {
     if not before.has(each) { next_attempts[each] = job.attempt.number }
   }
-}
-
-// A log line would cut a long number short.
-fn announce(factor: Nat, piece: Piece) {
-  require is_above_one(factor)
-  proved require divides(factor.value(), phi(piece.base, piece.order))
-
-  io.print_error("cyclo: found {factor.decimal()} in {piece.name()}")
 }

@@ -1,7 +1,7 @@
 // A piece that's being searched. Its labels are kept from round to round, until it's split again.
 import big { Nat }
 import ./candidates { Candidates }
-import ./factors { Factors, is_apart, is_finer }
+import ./factors { Factors, is_apart, is_finer, parts_divide_product }
 import ./primality { Label, Multiple, is_settled_as }
 import ./primes { divides, is_prime }
 
@@ -65,26 +65,36 @@ pub fn Progress.label(edit self) {
   if @labels is none { @labels = @factors.parts.map(part => label_in(@piece, part)) }
 }
 
-// Divides out the hits that are this piece's.
-pub fn Progress.divide_out(edit self, hits: [u64]) {
+// Divides out the hits that are this piece's, and returns those that split a part.
+pub fn Progress.divide_out(edit self, hits: [u64]) -> List<u64> {
   claim @follows(old self)
   claim if (old self).is_finished() { @is_finished() }
   claim every hit in hits {
     if @piece.is_hit(hit) { @is_done_with(hit) }
   }
 
-  if @is_finished() { return }
-  var factors = copy @factors
+  claim every hit in result { divides(hit, @factors.whole.value()) }
+
+  if @is_finished() { return [] }
+  var factors = copy @factors, found = List<u64>()
   for at, hit in hits {
+    invariant if found.is_empty() { factors == @factors }
+    invariant every earlier in found { divides(earlier, @factors.whole.value()) }
     invariant factors.whole == @factors.whole and is_finer(factors.parts, @factors.parts)
     invariant every done in hits[..at] {
       if @piece.is_hit(done) { is_apart(done, factors.parts) }
     }
 
-    if @piece.passes(hit) { factors.divide_out(Nat.from_u64(hit)) }
+    divisor = Nat.from_u64(hit)
+    if @piece.passes(hit) and factors.hides(divisor) {
+      proof parts_divide_product(factors.parts)
+      factors.divide_out(divisor)
+      found.push(hit)
+    }
   }
 
-  if factors.parts != @factors.parts { (@factors, @labels) = (factors, none) }
+  if not found.is_empty() { (@factors, @labels) = (factors, none) }
+  found
 }
 
 // Divides out a factor that the search didn't look for, and then whatever else that shows.

@@ -1,7 +1,10 @@
 // Searches all the pieces together, in rounds, so that each can drop out once it has only primes
 // left.
+import big { Nat }
 import parallel
 import ./candidates { Candidates }
+import ./cyclotomic { Piece, phi }
+import ./finds
 import ./progress { Progress }
 import ./search { kernels_miss_nothing }
 
@@ -19,8 +22,17 @@ pub spec fn are_complete(found: [Progress], given: [Progress], limit: Int) -> Bo
   }
 }
 
-// Divides out each piece's prime candidates up to `limit`, and labels what results.
-pub fn search_and_label(pieces: [Progress], limit: u64) -> List<Progress> {
+// Whether each is the whole of the piece that its finds would be reported in.
+spec fn are_whole(pieces: [Progress]) -> Bool {
+  every progress in pieces {
+    progress.factors.whole.value() == phi(progress.piece.base, progress.piece.order())
+  }
+}
+
+// Divides out each piece's prime candidates up to `limit`, and labels what results. The primes
+// above `quiet_bound` are reported as they're split off.
+pub fn search_and_label(pieces: [Progress], limit: u64, quiet_bound: u64) -> List<Progress> {
+  proved require are_whole(pieces)
   claim are_complete(result, pieces, limit)
 
   // The last pieces may take longer to label than to search. They go ahead by themselves, so that
@@ -28,44 +40,71 @@ pub fn search_and_label(pieces: [Progress], limit: u64) -> List<Progress> {
   var cut = pieces.size
   while cut > 0 and not is_worth_labeling(pieces[cut - 1], limit) { cut -= 1 }
 
-  if cut == 0 or cut == pieces.size { return search_together(pieces, limit) }
+  var short = Group { pieces: pieces[..cut], limit, quiet_bound }
+  var long = Group { pieces: pieces[cut..], limit, quiet_bound }
 
-  (long, short) = parallel.both_complete(
-    () => search_together(pieces[cut..], limit),
-    () => search_together(pieces[..cut], limit),
+  // Only this thread can report, so the two take turns for as long as both are being searched.
+  while long.searched < limit {
+    invariant short.follows(pieces[..cut], limit) and long.follows(pieces[cut..], limit)
+
+    short.advance()
+    long.advance()
+  }
+
+  // The labels have a loop of their own, since one that has just been quick starts on a single
+  // core.
+  _ = parallel.both_complete(
+    () => short.finish(),
+    () => long.pieces.parallel_each((_, edit piece) => piece.label()),
   )
 
-  short + long
+  short.pieces + long.pieces
 }
 
-fn search_together(given: [Progress], limit: u64) -> List<Progress> {
-  claim are_complete(result, given, limit)
-
-  var pieces = copy given
-  var searched: u64 = 1
-  while searched < limit {
-    invariant searched >= 1 and are_searched(pieces, given, searched)
-
-    step = unfinished(pieces).map(piece => piece.step()).min() else break
-
-    most = round_end(searched, step, limit)
-    pieces.parallel_each((_, edit piece) => {
-      if is_worth_labeling(piece, most) { piece.label() }
-    })
-
-    prove are_searched(pieces, given, searched)
-    search_round(edit pieces, searched, most)
-    searched = most
+// Pieces that go through their rounds together.
+type Group { pieces: List<Progress>, limit: u64, quiet_bound: u64, searched: u64 = 1 }
+  claim @searched >= 1 and are_whole(@pieces)
+  claim if kernels_miss_nothing() {
+    every piece in @pieces { piece.is_searched_to(@searched) }
   }
 
-  pieces.parallel_each((_, edit piece) => piece.label())
-  pieces
+// Whether it has the same pieces and limit as before, with nothing lost.
+spec fn Group.follows(self, given: [Progress], limit: Int) -> Bool {
+  @limit == limit
+    and @pieces.size == given.size
+    and every at, piece in @pieces { piece.follows(given[at]) }
 }
 
-spec fn are_searched(pieces: [Progress], given: [Progress], limit: Int) -> Bool {
-  pieces.size == given.size and every at, piece in pieces {
-    piece.follows(given[at]) and if kernels_miss_nothing() { piece.is_searched_to(limit) }
+fn Group.finish(edit self) {
+  claim are_complete(@pieces, old @pieces, old @limit)
+
+  spec before = self
+  while @searched < @limit {
+    invariant @follows(before.pieces, before.limit)
+
+    @advance()
   }
+
+  @pieces.parallel_each((_, edit piece) => piece.label())
+}
+
+// Searches one more round, if there's any left to search.
+fn Group.advance(edit self) {
+  claim @follows(old @pieces, old @limit)
+
+  if @searched >= @limit { return }
+  step = unfinished(@pieces).map(piece => piece.step()).min() else {
+    @searched = @limit
+    return
+  }
+
+  most = round_end(@searched, step, @limit)
+  @pieces.parallel_each((_, edit piece) => {
+    if is_worth_labeling(piece, most) { piece.label() }
+  })
+
+  search_round(edit @pieces, @searched, most, @quiet_bound)
+  @searched = most
 }
 
 // Whether the piece has no labels, though its search has already cost more than they could. If it
@@ -77,7 +116,8 @@ spec fn is_label_overdue(progress: Progress, searched: Int) -> Bool {
 }
 
 // Takes the search from `searched` on to `most`.
-fn search_round(edit pieces: [Progress], searched: u64, most: u64) {
+fn search_round(edit pieces: [Progress], searched: u64, most: u64, quiet_bound: u64) {
+  proved require are_whole(pieces)
   proved require every piece in pieces { not is_label_overdue(piece, searched) }
   claim every at, piece in pieces {
     piece.follows((old pieces)[at])
@@ -87,7 +127,12 @@ fn search_round(edit pieces: [Progress], searched: u64, most: u64) {
   }
 
   hits = search.hits(unfinished(pieces), searched + 1, most)
-  for edit piece in pieces { piece.divide_out(hits) }
+  for edit progress in pieces {
+    piece = Piece { base: progress.piece.base, order: progress.piece.order() }
+    for prime in progress.divide_out(hits) {
+      if prime > quiet_bound { finds.announce(Nat.from_u64(prime), piece) }
+    }
+  }
 }
 
 fn round_end(searched: u64, step: u64, limit: u64) -> u64 {

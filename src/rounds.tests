@@ -1,10 +1,13 @@
-import big { Nat }
-import ./cyclotomic { Piece }
+import unix { Stderr }
 import ./factors { Factors }
 import ./primality
 
 fn searched_pieces(pieces: [Piece], limit: u64) -> List<Progress> {
-  search_and_label(pieces.map(piece => Progress(Candidates(piece), Factors(piece.value()))), limit)
+  search_and_label(
+    pieces.map(piece => Progress(Candidates(piece), Factors(piece.value()))),
+    limit,
+    limit,
+  )
 }
 
 fn has_leaf(found: Progress, leaf: u64) -> Bool { found.factors.parts.has(Nat.from_u64(leaf)) }
@@ -71,4 +74,16 @@ test "every label is that of its own leaf" (
 ) {
   pieces = [first, second].map(order => Piece { base: u64(base) + 2, order })
   expect searched_pieces(pieces, limit).all(has_own_labels)
+}
+
+test "each prime above the quiet bound is reported once, unless it's all that's left" {
+  // Φ29(2) is 233 * 1103 * 2089, and Φ364(2) starts with 1093^2 * 4733.
+  pieces = [29, 364].map(order => Piece { base: 2, order })
+  unsearched = pieces.map(piece => Progress(Candidates(piece), Factors(piece.value())))
+  _ = search_and_label(unsearched, 5000, quiet_bound: 233)
+  expect Stderr.write.calls.map(call => call.args.bytes.utf8_lossy()) == [
+    "cyclo: found 1103 in Φ29(2)\n",
+    "cyclo: found 1093 in Φ364(2)\n",
+    "cyclo: found 4733 in Φ364(2)\n",
+  ]
 }

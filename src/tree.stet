@@ -10,6 +10,7 @@ import ./factors {
   Factors, is_apart, is_product_of_some, keeps_products, keeps_products_of_both,
   parts_divide_product, product, products_join,
 }
+import ./finds
 import ./halves
 import ./hunt { Hunt, Longest }
 import ./known
@@ -92,12 +93,13 @@ pub fn factor(number: Number, known_factors: [Nat], limit: u64, hunt: Hunt? = no
     }
   }
 
-  known.check(known_factors, number.value())
+  whole = number.value()
+  known.check(known_factors, whole)
 
   pieces = cyclotomic.pieces(number)
   divisors = known_factors + all_halves(pieces)
   started = start(pieces, divisors)
-  searched = rounds.search_and_label(started, limit)
+  searched = rounds.search_and_label(started, limit, finds.quiet_bound(whole))
   found = if hunt is some(wanted) { wanted.run(pieces, searched) } else { searched }
   branches = List.filled_by(pieces.size, at => Branch(pieces[at], found[at]))
 
