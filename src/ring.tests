@@ -57,6 +57,10 @@ expect Ring.of(2, 127, false) is none and Ring.of(2, 300, false) is none
 expect Ring.of(1_000_003, 1000, false) is none
 expect Ring.of(10, 10_007, false)?.digit_count() == 2048
 
+// These exponents are just below a power of two.
+expect Ring.of(14, 32_749, false) is not none
+expect Ring.of(15, 16_381, false) is not none and Ring.of(97, 16_381, false) is not none
+
 // Returns the last ring that has as many digits as the one for this exponent. Its digits are the
 // largest that the size allows.
 fn fullest_ring(base: Base, exponent: Size, is_plus: Bool) -> Ring? {
