@@ -9,8 +9,7 @@ import ./modular { Modular, Multiplier }
 import ./number { Base }
 import ./rows { Row, minus, minus_product, plus, plus_product, rounded_product, rounder, times }
 
-// Larger digits than this never fit a transform, and smaller ones would take too long to carry.
-const most_digit_bits = 22.0
+// Smaller digits than this would take too long to carry.
 const least_digit_bits = 4.0
 
 // The sizes and weights of eight digits.
@@ -33,22 +32,23 @@ pub fn Ring.of(base: Base, exponent: Size, is_plus: Bool) -> Ring? {
     ring.modulus.value() == big.power(base, exponent) + if is_plus { 1 } else { -1 }
   }
 
-  var size = fourier.fewest_rows
-  while 8 * size <= exponent {
-    digit_bits = F64(exponent / (8 * size)) * F64(base).log2()
-    if digit_bits < least_digit_bits { return none }
-    if digit_bits <= most_digit_bits {
-      places = List.filled_by(size, row => places_of(base, exponent, size, row))
-      room = fourier.largest_norm(size)
-      if 1.5 * usual_norm(places) <= room {
-        modulus =
-          Nat.from_u64(base).pow(exponent).to_integer().add_int(if is_plus { 1 } else { -1 })
-        transform = Transform(size, is_plus)
-        return Ring { modulus: modulus.magnitude, is_plus, transform, places, room }
-      }
-    }
+  size = (try digit_count_for(base, exponent)) / 8
+  modulus = Nat.from_u64(base).pow(exponent).to_integer().add_int(if is_plus { 1 } else { -1 })
+  Ring {
+    modulus: modulus.magnitude,
+    is_plus,
+    transform: Transform(size, is_plus),
+    places: List.filled_by(size, row => places_of(base, exponent, size, row)),
+    room: fourier.largest_norm(size),
+  }
+}
 
-    size *= 2
+// Returns the fewest digits that are small enough for a transform.
+pub fn digit_count_for(base: Base, exponent: Size) -> Size? {
+  var count = 8 * fourier.fewest_rows
+  while F64(exponent / count) * F64(base).log2() >= least_digit_bits {
+    if 1.5 * usual_norm(base, exponent, count) <= fourier.largest_norm(count / 8) { return count }
+    count *= 2
   }
 
   none
@@ -77,9 +77,12 @@ fn places_of(base: Base, exponent: Size, size: Size, row: Size) -> Places {
   places
 }
 
-// The norm of a residue whose digits are spread evenly on both sides of zero.
-fn usual_norm(places: [Places]) -> F64 {
-  places.sum(row => times(row.radix, row.weight).sum(range => range * range / 12.0))
+// The norm of a residue whose digits are spread evenly on both sides of zero. Their ranges, times
+// their weights, are a geometric series in some order, with each term repeated equally often.
+fn usual_norm(base: Base, exponent: Size, count: Size) -> F64 {
+  (square, repeats) = (F64(base).powi(2), F64(exponent.gcd(count)))
+  least = square.pow(F64(exponent) / F64(count)) / 12.0
+  repeats * least * (square - 1.0) / (square.pow(repeats / F64(count)) - 1.0)
 }
 
 pub fn Ring.digit_count(self) -> Size { 8 * @places.size }

@@ -90,6 +90,13 @@ test "so they are for a large base, where each digit is one place" {
   check_products(ring, random_below(ring, 1), random_below(ring, 2), 64, 2)
 }
 
+test "the usual norm is that of the places" (base: SmallBase, extra: Extra) {
+  exponent = 1536 / base.bit_width() + extra
+  ring = Ring.of(base, exponent, false) else panic("it's long enough")
+  norm = ring.places.sum(row => times(row.radix, row.weight).sum(range => range * range / 12.0))
+  expect (usual_norm(base, exponent, ring.digit_count()) - norm).abs() <= 1e-9 * norm
+}
+
 // The norm decides whether a transform is safe, so it mustn't be out of date.
 test "a residue's norm is the sum of its digits' squares" (
   base: SmallBase,
