@@ -111,3 +111,46 @@ test "a residue's norm is the sum of its digits' squares" (
     ring.square(edit x, 41, 2)
   }
 }
+
+fn longest_exponent(base: Base) -> Size {
+  (200_000.0 / F64(base).log10()).to_int() else panic("it's small")
+}
+
+// A label that has no ring takes tens of times longer. The sizes change near the powers of two.
+test "every base up to 100 has a short ring, from 200 digits to 200,000" {
+  for base in u64(2)..=100 {
+    longest = longest_exponent(base)
+    for width in (longest / 1000).bit_width()..=longest.bit_width() {
+      for step in 0..=2 * 32 {
+        exponent = min((1 << width) - (1 << width) * (step / 2) / 64 - step % 2, longest)
+        if exponent < longest / 1000 { continue }
+        count = digit_count_for(base, exponent) else panic("{base}^{exponent} has no ring")
+        expect 4.0 * F64(count) <= F64(exponent) * F64(base).log2()
+      }
+    }
+  }
+}
+
+type UsualBase = u64 where 2 <= it <= 100
+type Halvings = Int where 0 <= it <= 8
+type Thousandths = Int where 0 <= it <= 1000
+
+test "and its squares stay small enough for the transform" (
+  base: UsualBase,
+  halvings: Halvings,
+  below: Thousandths,
+  is_plus: Bool,
+) {
+  set_time_limit(120s)
+  longest = longest_exponent(base)
+  power_of_two = 1 << (longest.bit_width() - halvings)
+  exponent = min(power_of_two - 1 - power_of_two / 2 * below / 1000, longest)
+  ring = Ring.of(base, exponent, is_plus) else panic("it's long enough")
+
+  // The digits are all in use well before the last of these.
+  var x = ring.residue(Nat.from_u64(1))
+  for _ in 0..ring.modulus.bit_length().bit_width() + 4 {
+    ring.square(edit x, 41, 2)
+    expect x.norm <= ring.room
+  }
+}
