@@ -31,6 +31,8 @@ None.
   exponent that divides a half is split off an earlier piece that it divides too, even if it's above
   the limit: `20 55 --limit 1` splits 11 off Φ5(20), and `20 35 --limit 1` doesn't.
 - Every leaf gets one of the three labels, however long that takes.
+- For a base up to 100 and a number of up to 200,000 digits, a prime exponent takes at most about five
+  times as long as its neighbors of like length.
 - Known factors don't make the search skip anything.
 - The search splits a leaf's primes off from the smallest up. The last is the cofactor and gets no
   line, even if it's within the limit.

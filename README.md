@@ -183,9 +183,11 @@ times as long, since the hunt doesn't use the transforms.
 
 Four cores with AVX-512 get through 15 to 30 billion candidates a second, or one to two billion once the
 base or the candidates pass 10^15. On long pieces the labels take most of the time: twice the digits
-take about four and a half times as long. Some bases in the hundreds, and most larger ones, are too
-large for the transforms, and their long leaves take tens of times longer. Nothing goes to standard
-output until the tree is complete.
+take about four and a half times as long. That comes in steps, so one exponent may take three or four
+times as long as its neighbor. Every base up to 800 is labeled by transforms, in numbers of up to 200,000
+digits. A larger base is too large for them at some exponents, and one above 20,000 or so at most of
+them, unless it's a power of a smaller base. Its long leaves then take tens of times longer. Nothing goes
+to standard output until the tree is complete.
 
 | Arguments | Time on four cores |
 |-|-|

@@ -9,7 +9,8 @@ import ./modular { Modular, Multiplier }
 import ./number { Base }
 import ./rows { Row, minus, minus_product, plus, plus_product, rounded_product, rounder, times }
 
-// Smaller digits than this would take too long to carry.
+// Digits that are smaller than this on average would take too long to carry. One that covers no
+// place at all just passes its carry on.
 const least_digit_bits = 4.0
 
 // The sizes and weights of eight digits.
@@ -46,7 +47,7 @@ pub fn Ring.of(base: Base, exponent: Size, is_plus: Bool) -> Ring? {
 // Returns the fewest digits that are small enough for a transform.
 pub fn digit_count_for(base: Base, exponent: Size) -> Size? {
   var count = 8 * fourier.fewest_rows
-  while F64(exponent / count) * F64(base).log2() >= least_digit_bits {
+  while F64(exponent) * F64(base).log2() >= least_digit_bits * F64(count) {
     if 1.5 * usual_norm(base, exponent, count) <= fourier.largest_norm(count / 8) { return count }
     count *= 2
   }
@@ -168,10 +169,11 @@ fn Ring.long_product(self, x: Residue, y: Residue, multiplier: Multiplier, less:
 }
 
 // Carries until the digits are small enough to multiply. Once is enough for all but short digits.
+// Each time takes off at least twice least_digit_bits, and a product may have 40 bits too many.
 fn Ring.settle(self, edit x: Residue, scale: F64, multiplier: Multiplier, less: u32) {
   edit digits = x.digits[..@places.size]
   var norm = carry(edit digits, @places, @is_plus, scale, F64(multiplier), F64(less))
-  for _ in 0..3 {
+  for _ in 0..5 {
     if norm <= @room { break }
     norm = carry(edit digits, @places, @is_plus, 1.0, 1.0, 0.0)
   }
@@ -224,6 +226,8 @@ inline fn Carries.pass(edit self, row: Row, places: Places) -> Row {
   carried(carried(row, places, edit @first), places, edit @second)
 }
 
+// With a radix of 1, the quotient may pass 2^51. It's whole already, so it stays so, and what's
+// kept makes up for any rounding.
 inline fn carried(row: Row, places: Places, edit before: Row) -> Row {
   out = rounded_product(row, places.inverse_radix)
   moved = [before[7], out[0], out[1], out[2], out[3], out[4], out[5], out[6]]

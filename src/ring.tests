@@ -97,6 +97,17 @@ test "the usual norm is that of the places" (base: SmallBase, extra: Extra) {
   expect (usual_norm(base, exponent, ring.digit_count()) - norm).abs() <= 1e-9 * norm
 }
 
+test "so they are where digits are short, and some cover no place at all" {
+  set_time_limit(120s)
+  (base, exponent) = each((u64(7), 255), (17, 126), (97, 80), (600, 893), (1021, 450), (97, 2039))
+  ring = Ring.of(base, exponent, each(false, true)) else panic("it fits")
+  check_products(ring, random_below(ring, 1), random_below(ring, 2), 64, u32.max_value())
+  for n in [-2, -1, 0, 1].map(n => reduced(ring, Integer.from_int(n))) {
+    expect ring.value(ring.residue(n)) == n
+    check_products(ring, n, n, 41, 2)
+  }
+}
+
 // The norm decides whether a transform is safe, so it mustn't be out of date.
 test "a residue's norm is the sum of its digits' squares" (
   base: SmallBase,
@@ -117,8 +128,8 @@ fn longest_exponent(base: Base) -> Size {
 }
 
 // A label that has no ring takes tens of times longer. The sizes change near the powers of two.
-test "every base up to 100 has a short ring, from 200 digits to 200,000" {
-  for base in u64(2)..=100 {
+test "every base up to 800 has a short ring, from 200 digits to 200,000" {
+  for base in u64(2)..=800 {
     longest = longest_exponent(base)
     for width in (longest / 1000).bit_width()..=longest.bit_width() {
       for step in 0..=2 * 32 {
@@ -135,7 +146,7 @@ type UsualBase = u64 where 2 <= it <= 100
 type Halvings = Int where 0 <= it <= 8
 type Thousandths = Int where 0 <= it <= 1000
 
-test "and its squares stay small enough for the transform" (
+test "the squares of a base up to 100 stay small enough for the transform" (
   base: UsualBase,
   halvings: Halvings,
   below: Thousandths,
@@ -151,6 +162,20 @@ test "and its squares stay small enough for the transform" (
   var x = ring.residue(Nat.from_u64(1))
   for _ in 0..ring.modulus.bit_length().bit_width() + 4 {
     ring.square(edit x, 41, 2)
+    expect x.norm <= ring.room
+  }
+}
+
+test "so they do with the shortest digits, where one square's carries are left to the next" {
+  set_time_limit(120s)
+  ring = Ring.of(5000, 5635, false) else panic("it fits")
+  var x = ring.residue(Nat.from_u64(1))
+  for step in 0..270 {
+    ring.square(
+      edit x,
+      if step >= 26 and step % 3 == 2 { 1 } else { 41 },
+      if step < 26 { 2 } else { 0 },
+    )
     expect x.norm <= ring.room
   }
 }
