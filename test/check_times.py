@@ -26,3 +26,12 @@ assert tree == f"""15^16381 - 1  (19,266 digits)
    └─ composite       {15**16381 // 14}  (19,265 digits)
 1 composite is left, with no factor up to 30,000.
 """
+
+# A long prime, with a limit that would take days to reach.
+seconds, tree = timed(2, 44497, None, "1e19")
+assert seconds < 6 * timed(2, 44497, None, 1)[0], seconds
+assert tree == f"""2^44497 - 1  (13,395 digits)
+└─ Φ44497(2)
+   └─ proved prime    {2**44497 - 1}  (13,395 digits)
+Fully factored.
+"""
