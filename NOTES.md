@@ -33,6 +33,7 @@ None.
 - Every leaf gets one of the three labels, however long that takes.
 - For a base up to 100 and a number of up to 200,000 digits, a prime exponent takes at most about five
   times as long as its neighbors of like length.
+- Once only primes are left, the run ends within a few times what their labels take, whatever the limit.
 - Known factors don't make the search skip anything.
 - The search splits a leaf's primes off from the smallest up. The last is the cofactor and gets no
   line, even if it's within the limit.

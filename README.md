@@ -21,10 +21,10 @@ that algebra guarantees, and then tries only the divisors that each piece allows
 | `out/cyclo 10 1000 --repunit` | (10^1000 - 1)/9, a thousand ones in a row |
 
 The base is from 2 to 2^64 - 1, and the exponent from 1 to 2^32 - 1. `--limit` is the largest divisor
-to try, and is 1e11 unless you give another. The search stops sooner if only primes are left. A
-composite leaf is printed in full, so that you can take it to another program. To continue the work,
-put any factors that you know after the exponent. They may be composite, and as long as the system
-lets an argument be, which on Linux is 131,071 digits.
+to try, and is 1e11 unless you give another. The search stops sooner if only primes are left,
+within a few times what their labels take. A composite leaf is printed in full, so that you can take it
+to another program. To continue the work, put any factors that you know after the exponent. They may be
+composite, and as long as the system lets an argument be, which on Linux is 131,071 digits.
 
     $ out/cyclo 2 67 --limit 1e6
     2^67 - 1  (21 digits)
@@ -219,8 +219,8 @@ src/primes.stet, src/orders.stet and src/proofs/.
   `kernels_miss_nothing` in src/search.stet says exactly what's taken for granted of them.
 - **The finds.** Each number that the search or a hunt reports divides the piece that it's reported in.
 - **The hunt.** With `--hunt D`, every leaf that's called composite has more than 2D digits, whatever
-  `--longest` is. No hunt starts until the known factors are accepted. None of that
-  depends on the curves being right.
+  `--longest` is. No hunt starts until the known factors are accepted. None of that depends on the
+  curves being right.
 - **What's left out.** With `--longest L`, the line that says what wasn't hunted is printed exactly
   when the tree has composites of more than L digits, and gives their exact number. When the hunt lists
   the composites that still need work, it passes over just those with more than L digits and more than
@@ -275,6 +275,9 @@ src/primes.stet, src/orders.stet and src/proofs/.
 - **That `--longest` changes nothing else:** a leaf that's short enough gets the same hunt as without
   it, and one that's left out stays whole. A script compares the leaves and the reports with those of a
   whole hunt, and of none.
+- **How long a run takes.** It's proved that a piece is labeled before its search has taken twice as long
+  as that does, but only by the program's own estimates of both. A script times long primes at high
+  limits, and an exponent against its neighbor. A test tries the bases up to 800 for a transform that fits.
 - That a base is replaced by its *smallest* root, and that known factors which overlap are split
   further than each would be alone.
 - Reading the numbers on the command line, the labels' words, and the rest of the drawing: its first

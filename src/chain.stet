@@ -27,11 +27,16 @@ const product_cost = 6
 // The largest powers of the base that fit each use, and the least that fits a wide head.
 data Reach { exact: Int, factor: Int, target: Int, narrow: Int, least_wide: Int, wide: Int }
 
+// The largest candidate that floats can test for this base.
+pub fn float_limit(base: u64) -> u64 {
+  if base > largest_base { 0 } else { float_bound }
+}
+
 // Returns none if the base or the candidates are too large for floats.
 pub fn Chain.of(candidates: Candidates, least: u64, most: u64) -> Chain? {
   require least_candidate <= least <= most
 
-  if candidates.base > largest_base or most > float_bound { return none }
+  if most > float_limit(candidates.base) { return none }
   reach = Reach(candidates.base, least, most)
 
   var best = reach.route(candidates.exponent, candidates.exponent % 2)

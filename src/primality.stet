@@ -6,7 +6,7 @@ import ./modular { LongDivision, Modular, less_modulo }
 import ./number { Base }
 import ./orders
 import ./primes { divides, is_prime }
-import ./ring { Ring }
+import ./ring { Ring, digit_count_for }
 import ./word
 
 pub table Label  | text: Str {
@@ -144,11 +144,29 @@ fn quicker_ring(n: Nat, multiple: Multiple?) -> Ring? {
   // Powers modulo anything else would call a prime composite.
   claim if result is some(ring) { divides(n.value(), ring.modulus.value()) }
 
-  if n.limbs.size < 12 { return none }
   Multiple { base, exponent, is_plus } = try multiple
+  if quicker_digit_count(n, base, exponent) is none { return none }
   ring = try Ring.of(base, exponent, is_plus)
-  is_quicker = n.limbs.size * n.limbs.size >= ring.digit_count()
-  if is_quicker and reduce(ring.modulus, n).is_zero() { ring } else { none }
+  if reduce(ring.modulus, n).is_zero() { ring } else { none }
+}
+
+// How many digits the ring has, if there's one that's quicker than long division by n.
+fn quicker_digit_count(n: Nat, base: Base, exponent: Size) -> Size? {
+  if n.limbs.size < 12 { return none }
+  count = try digit_count_for(base, exponent)
+  if n.limbs.size * n.limbs.size >= count { count } else { none }
+}
+
+// About how many nanoseconds it takes to call n composite, which is a squaring for each bit.
+// Proving 2^p - 1 prime takes as long, and any other prime four or five times that.
+pub fn time_to_label(n: Nat, multiple: Multiple) -> i128 {
+  squaring = if quicker_digit_count(n, multiple.base, multiple.exponent) is some(count) {
+    5 * i128(count) / 2
+  } else {
+    10 * i128(n.limbs.size) * n.limbs.size.isqrt()
+  }
+
+  squaring * n.bit_length()
 }
 
 // The same tests as for any n below the proving bound, without a long number.

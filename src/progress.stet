@@ -65,6 +65,11 @@ pub fn Progress.label(edit self) {
   if @labels is none { @labels = @factors.parts.map(part => label_in(@piece, part)) }
 }
 
+// About how many nanoseconds `label` takes, if there are no labels yet.
+pub fn Progress.time_to_label(self) -> i128 {
+  @factors.parts.sum(part => primality.time_to_label(part, multiple_of(@piece)))
+}
+
 // Divides out the hits that are this piece's, and returns those that split a part.
 pub fn Progress.divide_out(edit self, hits: [u64]) -> List<u64> {
   claim @follows(old self)
@@ -129,11 +134,11 @@ fn label_in(piece: Candidates, part: Nat) -> Label {
   // No leaf gets its label any other way, however long it is.
   claim primality.label(part) returned result
 
-  primality.label(part, Multiple {
-    base: piece.base,
-    exponent: piece.exponent,
-    is_plus: piece.is_plus,
-  })
+  primality.label(part, multiple_of(piece))
+}
+
+fn multiple_of(piece: Candidates) -> Multiple {
+  Multiple { base: piece.base, exponent: piece.exponent, is_plus: piece.is_plus }
 }
 
 // A composite leaf has no divisor at all up to the limit, since it would have a prime one.

@@ -34,7 +34,7 @@ test "a factor is found on either side of the border between two rounds" {
 
   // If the rounds are resized, the table needs new primes.
   var end: u64 = 1
-  for _ in 0..border.rounds { end = round_end(end, step, limit) }
+  for _ in 0..border.rounds { end = round_end(end, Candidates(piece), limit) }
   expect border.prime == if border.is_last { end } else { end + step }
 
   expect has_leaf(searched_pieces([piece], limit)[0], border.prime)
@@ -86,4 +86,21 @@ test "each prime above the quiet bound is reported once, unless it's all that's 
     "cyclo: found 1093 in Φ364(2)\n",
     "cyclo: found 4733 in Φ364(2)\n",
   ]
+}
+
+type LongOrder = Int where 1 <= it <= 10_000_000
+
+test "a round always gets further, and takes a core at most about a second and a half" (
+  base: u64,
+  order: LongOrder,
+  anywhere: u64,
+) {
+  piece = Candidates(Piece { base: max(base, 2), order })
+  bound = float_limit(piece.base)
+  for start in [anywhere, bound / 2, max(bound, 1) - 1, bound] {
+    searched = start.clamp(1, u64.max_value() - 1)
+    most = round_end(searched, piece, u64.max_value())
+    expect most > searched
+    expect search.time_to(most, piece) - search.time_to(searched, piece) < 1_500_000_000
+  }
 }

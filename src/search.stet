@@ -8,7 +8,7 @@ part proofs/search
 import parallel
 import ./batch { Power, Progression, floats_miss_nothing }
 import ./candidates { Candidates }
-import ./chain { float_bound }
+import ./chain { float_bound, float_limit }
 import ./family { Family }
 import ./primes { divides, is_prime }
 import ./sieve {
@@ -28,6 +28,9 @@ const chunk_size: u64 = 1 << 19
 // A prime saves more than it costs if it's below this many times the cost of a test.
 const depth_per_cost = 16
 
+// A candidate takes this many times as long if floats can't test it.
+pub const word_slowdown: u64 = 16
+
 // All that the proof of the search takes for granted. Each of the three has tests of its own.
 pub spec fn kernels_miss_nothing() -> Bool {
   opaque
@@ -35,6 +38,12 @@ pub spec fn kernels_miss_nothing() -> Bool {
   claim result == (sieves_keep_primes() and squares_keep_primes() and floats_miss_nothing())
 
   sieves_keep_primes() and squares_keep_primes() and floats_miss_nothing()
+}
+
+// About how many nanoseconds it takes one core to search a piece up to `most`.
+pub fn time_to(most: u64, piece: Candidates) -> i128 {
+  quick = min(most, float_limit(piece.base))
+  (i128(quick) + i128(word_slowdown) * (most - quick)) / piece.step() / 6
 }
 
 // Whether `found` has all of a piece's hits in least..=most.
