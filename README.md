@@ -153,9 +153,9 @@ larger D that's only estimated, at less than one in a billion.
 
 | Arguments | Time on four cores | Memory |
 |-|-|-|
-| `10 1000 --repunit --hunt 20` | 3 s | 17 MB |
-| `10 1000 --repunit --hunt 25` | 28 s | 22 MB |
-| `10 10000 --hunt 20 --longest 200` | 5 s | 19 MB |
+| `2 727 --hunt 20` | 2 s | 18 MB |
+| `2 727 --hunt 25` | 29 s | 24 MB |
+| `10 10000 --hunt 20 --longest 200` | 1.3 s | 14 MB |
 | `10 3001 --repunit --hunt 15` | 36 s | 120 MB |
 | `10 25013 --repunit --hunt 10` | 77 s | 240 MB |
 
@@ -191,9 +191,9 @@ to standard output until the tree is complete.
 
 | Arguments | Time on four cores |
 |-|-|
-| `10 1000 --repunit` | 0.1 s |
-| `10 1000 --repunit --limit 2e13` | 14 s |
-| `10 10000` | 0.15 s |
+| `10 1000 --repunit` | 0.03 s |
+| `10 1000 --repunit --limit 2e13` | 3 s |
+| `10 10000` | 0.07 s |
 | `10 25013 --repunit`, a single piece of 25,013 digits | 2 s |
 | `2 216091`, a prime of 65,050 digits | 11 s |
 

@@ -76,12 +76,12 @@ assert len(hunt(2, 137, None, 1, 21)) == 2
 trees = {run(2, 1260, "--plus", 1, hunt=12, cores=cores).stdout for cores in [1, 2, 3, 4, 7]}
 assert len(trees) == 1 and "composite" in trees.pop()
 
-# A thousand ones, whose leaf of 29 digits is 14103673319201 * 1680588011350901.
+# A thousand ones, and their published primes of 14 to 16 digits.
 ones = hunt(10, 1000, "--repunit", "1e6", 16)
 assert {14103673319201, 1680588011350901, 176144543406001} <= ones.keys()
 
 # A hunt that would take hours reports its finds as they come, and the easy ones first.
-command = [os.environ["PROGRAM"], "10", "1000", "--repunit", "--limit", "1e6", "--hunt", "40"]
+command = [os.environ["PROGRAM"], "10", "2000", "--repunit", "--limit", "1e6", "--hunt", "40"]
 with subprocess.Popen(command, stderr=subprocess.PIPE, encoding="utf-8") as process:
     deadline = threading.Timer(300, process.kill)
     deadline.start()
