@@ -85,7 +85,6 @@ pub fn Progress.divide_out(edit self, hits: [u64]) -> List<u64> {
   for at, hit in hits {
     invariant if found.is_empty() { factors == @factors }
     invariant every earlier in found { divides(earlier, @factors.whole.value()) }
-    invariant factors.whole == @factors.whole and is_finer(factors.parts, @factors.parts)
     invariant every done in hits[..at] {
       if @piece.is_hit(done) { is_apart(done, factors.parts) }
     }

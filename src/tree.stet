@@ -105,6 +105,13 @@ pub fn factor(number: Number, known_factors: [Nat], limit: u64, hunt: Hunt? = no
 
   proof leaves_multiply_to_pieces(branches, pieces)
   proof known_factors_stay(divisors, started, branches)
+
+  // These two aren't needed, but without them the claim on the halves takes a long search.
+  prove every given in divisors { is_product_of_some(given.value(), all_leaves(branches)) }
+  prove every branch in branches {
+    every half in halves.of(branch.piece) { divisors.has(half) }
+  }
+
   Tree { number, limit, hunted: hunt?.digits, longest: hunt?.longest, branches }
 }
 
