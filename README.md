@@ -184,10 +184,11 @@ times as long, since the hunt doesn't use the transforms.
 Four cores with AVX-512 get through 15 to 30 billion candidates a second, or one to two billion once the
 base or the candidates pass 10^15. On long pieces the labels take most of the time: twice the digits
 take about four and a half times as long. That comes in steps, so one exponent may take three or four
-times as long as its neighbor. Every base up to 800 is labeled by transforms, in numbers of up to 200,000
-digits. A larger base is too large for them at some exponents, and one above 20,000 or so at most of
-them, unless it's a power of a smaller base. Its long leaves then take tens of times longer. Nothing goes
-to standard output until the tree is complete.
+times as long as its neighbor. Nothing goes to standard output until the tree is complete.
+
+Every base up to 800 fits the transforms, in numbers of up to 200,000 digits. Bases above 800 are too
+large at some exponents, and those above 20,000 at most exponents. Their long leaves then take tens of
+times longer. A base that's a power counts as its root.
 
 | Arguments | Time on four cores |
 |-|-|
